@@ -1,4 +1,5 @@
 // One glimpse of the building: which windows are lit, in what colors, and which is asked about.
+import json { Json }
 import random { Rng }
 
 import ./hue { Hue }
@@ -17,12 +18,16 @@ pub type Room = Int where 0 <= it < room_count
 pub type Crowd = Int where 2 <= it <= 8
 
 pub data Light { room: Room, hue: Hue }
+Light is Json
 
 pub type Scene { pub readonly lights: List<Light> }
   claim 2 <= @lights.size <= 8
+  // allow(slow-guard): there are at most eight lights.
   claim every later in 0..@lights.size {
     every earlier in 0..later { are_distinct(@lights[earlier], @lights[later]) }
   }
+
+pub Scene is Json
 
 fn are_distinct(a: Light, b: Light) -> Bool {
   a.room != b.room and hue.distance(a.hue, b.hue) >= min_distance
@@ -56,6 +61,8 @@ fn choose_hues(crowd: Crowd, edit rng: Rng) -> List<Hue> {
 // A scene whose lights have gone out, and the place in it of the one that's asked about.
 pub type Question { pub readonly scene: Scene, asked: Size }
   claim @asked < @scene.lights.size
+
+pub Question is Json
 
 // `roll` is the throw of a die that has a side for each light, numbered from 0.
 pub fn Scene.ask(self, roll: Size) -> Question {

@@ -1,0 +1,64 @@
+// A whole game: seven evenings, with one more resident at home on each.
+import json { Json }
+
+import ./answer { Answer }
+import ./scene { Crowd }
+
+// An evening has an answer for each room of one floor, so a week's answers fill the building.
+pub const glimpses_per_evening = scene.rooms_per_floor
+pub const glimpse_count = scene.room_count
+
+pub table Evening | title: Str  | crowd: Crowd {
+  monday          | "Monday"    | 2
+  tuesday         | "Tuesday"   | 3
+  wednesday       | "Wednesday" | 4
+  thursday        | "Thursday"  | 5
+  friday          | "Friday"    | 6
+  saturday        | "Saturday"  | 7
+  sunday          | "Sunday"    | 8
+}
+
+pub fn Evening.short_title(self) -> Str { @title.first_bytes(3) }
+
+// The evening on which a glimpse falls, counting glimpses from 0.
+pub fn evening_of(glimpse: Int) -> Evening {
+  require 0 <= glimpse < glimpse_count
+  claim result.crowd == 2 + glimpse / 6
+
+  Evening.all[glimpse / glimpses_per_evening]
+}
+
+pub type Week { pub readonly answers: List<Answer> = [] }
+  claim @answers.size <= glimpse_count
+  claim every i in 0..@answers.size { fits(@answers[i], i) }
+
+pub Week is Json
+
+fn fits(answer: Answer, glimpse: Int) -> Bool {
+  0 <= glimpse < glimpse_count and answer.question.scene.lights.size == evening_of(glimpse).crowd
+}
+
+pub fn Week.new() -> Week { Week {} }
+
+pub fn Week.is_over(self) -> Bool { @answers.size == glimpse_count }
+
+// The evening of the next glimpse, which is none once the week is over.
+pub fn Week.tonight(self) -> Evening? {
+  if @is_over() { none } else { evening_of(@answers.size) }
+}
+
+pub fn Week.answers_on(self, evening: Evening) -> [Answer] {
+  first = Int(evening) * glimpses_per_evening
+  @answers[min(first, @answers.size)..min(first + glimpses_per_evening, @answers.size)]
+}
+
+// Returns false if the answer's scene isn't one of tonight's, as when another tab has played on.
+pub fn Week.record(edit self, answer: Answer) -> Bool {
+  spec crowd = answer.question.scene.lights.size
+  claim result == (old @answers.size < 42 and crowd == 2 + old @answers.size / 6)
+  claim @answers == if result { old @answers + [answer] } else { old @answers }
+
+  if not fits(answer, @answers.size) { return false }
+  @answers.push(answer)
+  true
+}

@@ -1,13 +1,42 @@
 // Answers and players for the tests to share.
 import json
+import random { Rng }
 
 import ./answer { Answer }
 import ./hue { Hue }
 import ./scene { Question }
+import ./week { Week }
 
 // An answer about a scene that has these hues in rooms 0, 1, 2 and so on. The first is asked about.
 pub fn answer_to(hues: [Hue], picked: Hue) -> Answer {
   lights = List.filled_by(hues.size, i => "\{\"room\":{i},\"hue\":{hues[i]}}").join(",")
   question = json.try_decode<Question>("\{\"scene\":\{\"lights\":[{lights}]},\"asked\":0}")
   Answer { question: question else panic("those hues don't make a scene"), picked }
+}
+
+// A simulated player, who borrows and guesses with these chances, and has this much blur.
+pub data Player { swaps: F64 = 0.0, guesses: F64 = 0.0, blur: F64 = 0.0 }
+
+pub fn Player.play(self, glimpses: Int, seed: Int) -> Week {
+  var rng = random.new(seed), played = Week()
+  for glimpse in 0..glimpses {
+    crowd = week.evening_of(glimpse).crowd
+    question = scene.deal(crowd, edit rng).ask(rng.below(crowd))
+    expect played.record(Answer { question, picked: @pick(question, edit rng) })
+  }
+
+  played
+}
+
+fn Player.pick(self, question: Question, edit rng: Rng) -> Hue {
+  roll = rng.float()
+  if roll < @guesses { return rng.below(360) }
+  neighbors = question.neighbors()
+  light = if roll < @guesses + @swaps {
+    neighbors[rng.below(neighbors.size)]
+  } else {
+    question.target()
+  }
+
+  hue.turn(light.hue, (rng.normal() * @blur).round().to_int_clamped())
 }

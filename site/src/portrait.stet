@@ -1,0 +1,82 @@
+// The final picture, in which each answer of the week has a room of the building.
+import ./answer { Answer }
+import ./breakdown { Breakdown }
+import ./causes { ByCause, Cause }
+import ./hue { Hue }
+
+// An answer, the cause that the picture puts it down to, and each cause's chance in percent.
+pub data Keepsake { answer: Answer, fate: Cause, chances: ByCause<Int> }
+
+pub data Portrait { breakdown: Breakdown, rooms: List<Keepsake> }
+
+pub fn of(answers: [Answer]) -> Portrait? {
+  claim (result is none) == (answers.size < 24)
+
+  found = try breakdown.of(answers)
+  fates = choose_fates(found)
+  rooms = List.filled_by(answers.size, i => Keepsake {
+    answer: answers[i],
+    fate: fates[i],
+    chances: breakdown.as_percentages(found.fit.chances[i]),
+  })
+
+  Portrait { breakdown: found, rooms }
+}
+
+pub fn Portrait.count(self, cause: Cause) -> Int { @rooms.count(room => room.fate == cause) }
+
+// Giving each room its likeliest cause would hide most borrowing, since in a crowded scene a guess
+// often lands near some neighbor too. So the shares decide how many rooms each cause gets, and it
+// takes those that suit it best.
+fn choose_fates(found: Breakdown) -> List<Cause> {
+  claim result.size == found.fit.chances.size
+
+  // Each cause has its share of the rooms, to within less than one room.
+  claim every cause: Cause {
+    (result.count(fate => fate == cause) * 100 - result.size * found.percent.of(cause)).abs() < 100
+  }
+
+  chances = found.fit.chances
+  quota = causes.apportion(chances.size, found.percent)
+  var fates = List.filled(chances.size, Cause.guess)
+  for done in 0..quota.blur {
+    invariant has_counts(fates, blur: done, swap: 0)
+
+    fates[best_blank_for(:blur, fates, chances)] = :blur
+  }
+
+  for done in 0..quota.swap {
+    invariant has_counts(fates, blur: quota.blur, swap: done)
+
+    fates[best_blank_for(:swap, fates, chances)] = :swap
+  }
+
+  fates
+}
+
+spec fn has_counts(fates: [Cause], blur: Int, swap: Int) -> Bool {
+  fates.count(fate => fate == :blur) == blur
+    and fates.count(fate => fate == :swap) == swap
+    and fates.count(fate => fate == :guess) == fates.size - blur - swap
+}
+
+fn best_blank_for(cause: Cause, fates: [Cause], chances: [ByCause<F64>]) -> Int {
+  claim 0 <= result < fates.size and fates[result] == :guess
+
+  blanks = List.filled_by(fates.size, i => i).filter(i => fates[i] == :guess)
+  blanks.max_by(i => chances[i].of(cause)) else panic("the quotas add up to the number of rooms")
+}
+
+// The color that memory kept for the room, which is none if it's blank.
+pub fn Keepsake.kept_hue(self) -> Hue? {
+  match @fate {
+    :blur => @answer.picked
+    :swap => @answer.nearest_neighbor().hue
+    :guess => none
+  }
+}
+
+// Whether some other cause is likelier than the one that the picture shows.
+pub fn Keepsake.is_close_call(self) -> Bool {
+  Cause.all.any(cause => @chances.of(cause) > @chances.of(@fate))
+}

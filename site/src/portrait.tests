@@ -1,0 +1,34 @@
+import ./helpers { Player, answer_to }
+
+fn portrait_of(answers: [Answer]) -> Portrait { of(answers) else panic("too few answers") }
+
+test "each room keeps the pick, the neighbor's color or nothing" {
+  picks: List<Hue> = List.filled_by(42, i => [3, 357, 176, 2, 90, 1][i % 6])
+  rooms = portrait_of(picks.map(picked => answer_to([0, 180], picked))).rooms
+  expect rooms[..6].map(room => room.fate) == [:blur, :blur, :swap, :blur, :guess, :blur]
+  expect rooms[..6].map(room => room.kept_hue()) == [3, 357, 180, 2, none, 1]
+  expect not rooms.any(room => room.is_close_call())
+}
+
+test "the rooms follow the shares, and the sharp ones are the likeliest to be sharp" (seed: u16) {
+  answers = Player { swaps: 0.2, guesses: 0.2, blur: 15.0 }.play(42, seed).answers
+  portrait = portrait_of(answers)
+  expect portrait.rooms.map(room => room.answer) == answers
+  for cause in Cause.all {
+    expect (portrait.count(cause) * 100 - 42 * portrait.breakdown.percent.of(cause)).abs() < 100
+  }
+
+  chances = portrait.breakdown.fit.chances
+  for i, sharp in portrait.rooms {
+    for j, other in portrait.rooms {
+      if sharp.fate == :blur and other.fate != :blur { expect chances[i].blur >= chances[j].blur }
+    }
+  }
+}
+
+test "a room is a close call if another cause is likelier than its own" {
+  chances = ByCause { blur: 10, swap: 40, guess: 50 }
+  answer = answer_to([0, 180], picked: 170)
+  expect Keepsake { answer, fate: :swap, chances }.is_close_call()
+  expect not Keepsake { answer, fate: :guess, chances }.is_close_call()
+}

@@ -1,0 +1,71 @@
+// The apartment block and its windows.
+import ./facade { Pane, pane_height, pane_width }
+import ./hue { Hue }
+import ./scene { Room }
+import ./scenery
+
+// What stands in a window. Each is a small shadow, which leaves most of the color in view.
+const silhouettes: List<Text> = [
+  // A cat.
+  "M33 46c-2-6 0-11 3-13v-8l3 3h4l3-3v8c2 3 3 7 2 11c3 0 3-4 3-7h1.5c0 6-1 9-5 9Z",
+  // A plant.
+  "M9 46l-1-7h5c-5-2-8-6-8-10c4 1 7 4 8 7c-2-5-1-10 1-14c3 4 3 9 1 14c2-3 5-6 9-6c-1 4-4 7-9 9h5l-1 7Z",
+  // Someone looking out.
+  "M28 46c0-7 3-10 8-11a6 6.5 0 1 1 6 0c5 1 8 4 8 11Z",
+  // Curtains.
+  "M0 0H13C12 13 9 23 4 29L6 46H0ZM54 0H41C42 13 45 23 50 29L48 46H54Z",
+  // A lamp.
+  "M8 46v-2h4V32H5l3-11h10l3 11h-7v12h4v2Z",
+  // Books.
+  "M31 46V33h4v13ZM36 46V30h4v16ZM45 46l-4-13l3.5-1l4.5 14Z",
+  // Two people talking.
+  "M3 46c0-6 2-9 6-10a5 5.5 0 1 1 5 0c4 1 6 4 6 10ZM34 46c0-5 2-7 6-8a4.5 5 0 1 1 4 0c4 1 6 3 6 8Z",
+  // A hanging light.
+  "M38 0h1.5v14c4 1 7 3 8 8H30c1-5 4-7 8-8Z",
+]
+
+// `children` are drawn over the building, in its coordinates.
+pub view Building(panes: [Pane], children: view(), ...svg) {
+  <svg
+    class="building"
+    viewBox="0 0 {facade.width} {facade.height}"
+    preserveAspectRatio="xMidYMax"
+    ...
+  >
+    <filter id="glow" x="-60%" y="-70%" width="220%" height="240%">
+      <feGaussianBlur stdDeviation="9"/>
+    </filter>
+    <scenery.Surroundings/>
+    <scenery.Walls/>
+    for room, pane in panes key room {
+      <g class="window" data-room={room} transform={facade.place(room)}>
+        <Glazing pane={pane} room={room}/>
+      </g>
+    }
+    children()
+  </svg>
+}
+
+view Glazing(pane: Pane, room: Room) {
+  match pane {
+    :dark => <rect class="dark-glass" width={pane_width} height={pane_height}/>
+    :lit(shade) => {
+      <Lamplight shade={shade}/>
+      <path class="silhouette" d={silhouettes[(room * 5 + room / 6) % silhouettes.size]}/>
+    }
+  }
+  <path class="bars" d="M27 0V{pane_height}M0 14H{pane_width}"/>
+}
+
+view Lamplight(shade: Hue) {
+  live color = hue.color(shade)
+
+  <rect class="glow" width={pane_width} height={pane_height} fill="{@color}" filter="url(#glow)"/>
+  <rect class="light" width={pane_width} height={pane_height} fill="{@color}"/>
+}
+
+pub view Outline(room: Room) {
+  <g class="outline" data-room={room} transform={facade.place(room)}>
+    <rect x="-7" y="-7" width={pane_width + 14} height={pane_height + 15} rx="6"/>
+  </g>
+}

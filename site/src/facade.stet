@@ -1,0 +1,30 @@
+// Where things are in the drawing of the building, and what each window shows.
+import ./hue { Hue }
+import ./scene { Light, Room }
+
+pub const width = 600
+pub const height = 610
+pub const pane_width = 54
+pub const pane_height = 46
+
+pub type Pane = dark | lit(Hue)
+
+pub fn floor_of(room: Room) -> Int { room / scene.rooms_per_floor }
+
+pub fn column_of(room: Room) -> Int { room % scene.rooms_per_floor }
+
+pub fn left_of(room: Room) -> Int { 83 + 76 * column_of(room) }
+
+pub fn top_of(room: Room) -> Int { 476 - 62 * floor_of(room) }
+
+// A transform that puts the origin at the top left corner of the room's window.
+pub fn place(room: Room) -> Text { "translate({left_of(room)} {top_of(room)})" }
+
+pub fn address(room: Room) -> Text { "floor {floor_of(room) + 1}, window {column_of(room) + 1}" }
+
+// A pane for every room, all dark but for these lights.
+pub fn lit_by(lights: [Light]) -> List<Pane> {
+  var panes = List.filled(scene.room_count, Pane.dark)
+  for light in lights { panes[light.room] = :lit(light.hue) }
+  panes
+}

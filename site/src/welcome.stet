@@ -1,0 +1,52 @@
+// The first screen, where the building acts out the game.
+import random
+
+import ./building { Building, Outline }
+import ./facade
+import ./scene { Scene }
+import ./stage { Stage }
+
+pub view Welcome() {
+  var sample = deal_sample()
+  var is_lit = true
+
+  task act_out {
+    run while not Window.matches_media("(prefers-reduced-motion: reduce)")
+
+    loop {
+      await sleep(4s)
+      @is_lit = false
+      await sleep(1.6s)
+      @sample = deal_sample()
+      @is_lit = true
+    }
+  }
+
+  <Stage>
+    view picture() {
+      <Building
+        panes={facade.lit_by(if @is_lit { @sample.lights } else { [] })}
+        role="img"
+        aria-label="An apartment block at night, with a few windows lit in different colors"
+      >
+        if not @is_lit { <Outline room={@sample.lights[0].room}/> }
+      </Building>
+    }
+    <p class="eyebrow">"A memory game in seven evenings"</p>
+    <h1>"The Color of " <em>"That"</em> " Window"</h1>
+    <ol>
+      <li>"A few windows light up, and go dark together."</li>
+      <li>"One is outlined. Pick its color from the wheel."</li>
+      <li>"Each evening, one more resident comes home."</li>
+    </ol>
+    <p class="muted">
+      "When you miss, was the memory blurred, borrowed from a neighbor, or never there at all? "
+      "By Sunday you'll see the building as your memory keeps it."
+    </p>
+  </Stage>
+}
+
+fn deal_sample() -> Scene {
+  var rng = random.new(Random.bytes(8).load_le64(0))
+  scene.deal(8, edit rng)
+}

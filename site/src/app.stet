@@ -1,5 +1,12 @@
+import ./game
+import ./play { Play }
 import ./welcome { Welcome }
 
 view Page() {
-  <main><Welcome/></main>
+  <main>
+    match game.phase {
+      :welcome => <Welcome/>
+      else => <Play evening={:monday}/>
+    }
+  </main>
 }

@@ -8,3 +8,5 @@ ol {
 }
 
 li::marker { color: var(--dim); font-family: var(--font-heading) }
+
+small { text-align: center }

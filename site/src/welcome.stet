@@ -1,13 +1,12 @@
 // The first screen, where the building acts out the game.
-import random
-
 import ./building { Building, Outline }
+import ./chance
 import ./facade
-import ./scene { Scene }
+import ./game
 import ./stage { Stage }
 
 pub view Welcome() {
-  var sample = deal_sample()
+  var sample = chance.deal(8)
   var is_lit = true
 
   task act_out {
@@ -17,7 +16,7 @@ pub view Welcome() {
       await sleep(4s)
       @is_lit = false
       await sleep(1.6s)
-      @sample = deal_sample()
+      @sample = chance.deal(8)
       @is_lit = true
     }
   }
@@ -43,10 +42,7 @@ pub view Welcome() {
       "When you miss, was the memory blurred, borrowed from a neighbor, or never there at all? "
       "By Sunday you'll see the building as your memory keeps it."
     </p>
+    <button class="primary" autofocus on.click={game.begin()}>"Begin on Monday"</button>
+    <small class="muted">"It takes about five minutes, and needs full color vision."</small>
   </Stage>
-}
-
-fn deal_sample() -> Scene {
-  var rng = random.new(Random.bytes(8).load_le64(0))
-  scene.deal(8, edit rng)
 }

@@ -1,0 +1,49 @@
+// Ways for a page test to see the page as a player does, and to play it.
+import test_tabs { BrowserTab, css, open_tab, wait }
+
+import ./hue { Hue }
+import ./scene { Light }
+
+// Opens the page, and goes as far as Monday's first glimpse.
+pub fn start_playing() -> BrowserTab {
+  tab = open_tab("/")
+  tab.click("Begin on Monday")
+  tab.click("Look up")
+  tab
+}
+
+pub fn number_in(tab: BrowserTab, selector: Str, attribute: Str) -> Int {
+  tab.attribute(css(selector), attribute)?.to_int() else panic("{selector} has no {attribute}")
+}
+
+pub fn fill_of(tab: BrowserTab, selector: Str) -> Text {
+  tab.attribute(css(selector), "fill") else panic("{selector} has no fill")
+}
+
+// A color as the page writes it, with its opacity at the end.
+pub fn paint(shade: Hue) -> Text { "{hue.color(shade)}ff" }
+
+// The windows that are lit, with their hues read back from the colors that are drawn.
+pub fn lights_shown(tab: BrowserTab) -> List<Light> {
+  var lights = List<Light>()
+  for room in 0..42 {
+    selector = ".window[data-room='{room}'] .light"
+    if tab.count(css(selector)) == 0 { continue }
+    shade = paints.find(fill_of(tab, selector)) else panic("that color isn't on the wheel")
+    lights.push(Light { room, hue: shade })
+  }
+
+  lights
+}
+
+const paints = List.filled_by(360, shade => paint(shade))
+
+// Sits through a glimpse that has just begun, and returns the lights that it showed.
+pub fn watch(tab: BrowserTab) -> List<Light> {
+  wait(1s)
+  lights = lights_shown(tab)
+  wait(2.3s)
+  lights
+}
+
+pub fn outlined_room(tab: BrowserTab) -> Int { number_in(tab, ".outline", "data-room") }

@@ -3,10 +3,11 @@ import ./play { Play }
 import ./welcome { Welcome }
 
 view Page() {
-  <main>
+  // Holding Enter down would otherwise press each button as it appeared.
+  <main on.keydown={if event.repeat and event.key == "Enter" { event.prevent_default() }}>
     match game.phase {
       :welcome => <Welcome/>
-      else => <Play evening={:monday}/>
+      else => <Play/>
     }
   </main>
 }

@@ -1,7 +1,9 @@
 // The state of the game, and the moves that change it.
+import ./answer { Answer }
 import ./chance
+import ./hue { Hue }
 import ./scene { Question, Scene }
-import ./week { Week }
+import ./week { Evening, Week }
 
 const time_to_look_up = 800ms
 const time_lit = 1500ms
@@ -13,10 +15,20 @@ pub type Phase =
   | looking_up
   | lit(Scene)
   | dark
-  | asking(Question)
+  | asking(Question, pick: Hue?)
+  | revealed(Answer)
 
 pub var phase = Phase.welcome
 pub var played = Week()
+
+// The wheel is turned for each question, so that a color can't be remembered as a place on it.
+pub var wheel_turn: Hue = 0
+
+// While an answer is on show, it's still that answer's evening.
+pub live evening: Evening = match @phase {
+  :revealed(_) => @played.latest_evening()
+  else => @played.tonight() else :sunday
+}
 
 pub fn begin() { @phase = :ready(was_interrupted: false) }
 
@@ -24,18 +36,33 @@ pub fn begin() { @phase = :ready(was_interrupted: false) }
 pub action glimpse() {
   skip if running
 
-  evening = @played.tonight() else return
+  tonight = @played.tonight() else return
   @phase = :looking_up
   await sleep(time_to_look_up)
 
-  dealt = chance.deal(evening.crowd)
+  dealt = chance.deal(tonight.crowd)
   @phase = :lit(dealt)
   await sleep(time_lit)
 
   @phase = :dark
   await sleep(time_dark)
 
-  @phase = :asking(chance.ask_about(dealt))
+  @wheel_turn = Random.below(360)
+  @phase = :asking(chance.ask_about(dealt), pick: none)
+}
+
+pub fn choose(shade: Hue) {
+  if @phase is :asking(question, _) { @phase = :asking(question, pick: shade) }
+}
+
+pub fn confirm() {
+  :asking(question, some(picked)) = @phase else return
+  given = Answer { question, picked }
+  @phase = if @played.record(given) { :revealed(given) } else { :ready(was_interrupted: true) }
+}
+
+pub fn move_on() {
+  if @played.is_between_evenings() { begin() } else { glimpse() }
 }
 
 // A scene that nobody could see would be counted as a guess, so it's thrown away.

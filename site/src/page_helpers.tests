@@ -47,3 +47,21 @@ pub fn watch(tab: BrowserTab) -> List<Light> {
 }
 
 pub fn outlined_room(tab: BrowserTab) -> Int { number_in(tab, ".outline", "data-room") }
+
+// How far an element is rotated, in degrees.
+pub fn rotation_of(tab: BrowserTab, selector: Str) -> Int {
+  transform = tab.attribute(css(selector), "transform") else panic("{selector} isn't rotated")
+  transform.replace("rotate(", "").replace(")", "").to_int() else panic("it has another transform")
+}
+
+// Moves the pointer to where a hue is drawn on the wheel.
+pub fn point_at_hue(tab: BrowserTab, shade: Hue, radius: F64 = 111.0) {
+  angle = F64(shade + rotation_of(tab, ".ring")).to_radians()
+  tab.point_at(css(".picker"), radius * angle.sin(), -radius * angle.cos())
+}
+
+pub fn pick_hue(tab: BrowserTab, shade: Hue) {
+  point_at_hue(tab, shade)
+  tab.pointer_down()
+  tab.pointer_up()
+}

@@ -7,7 +7,29 @@
 .prompt h2 { font-size: clamp(1.3rem, 2.3vw, 1.7rem) }
 .prompt p { margin-top: 0.35rem; color: var(--dim); font-size: 0.95rem; line-height: 1.35 }
 
+.controls {
+  position: relative;
+  width: min(100%, 46svh);
+  margin-inline: auto;
+}
+
+button.hub {
+  position: absolute;
+  inset: 30%;
+  height: auto;
+  min-height: 0;
+  padding: 0.5rem;
+  border: none;
+  border-radius: 50%;
+  white-space: normal;
+  transition: none;
+  touch-action: manipulation;
+}
+
+button.hub:disabled { background: none; box-shadow: none; color: var(--dim); opacity: 1 }
+
 @media (orientation: portrait), (max-width: 560px) {
+  .controls { width: min(100%, 56svh - 8rem) }
   .prompt { height: 4rem }
   .prompt p { margin-top: 0.15rem; font-size: 0.875rem }
 }

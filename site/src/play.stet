@@ -2,29 +2,72 @@
 import ./building { Building, Outline }
 import ./facade
 import ./game
+import ./hue
 import ./progress { Progress }
-import ./scene { Light }
+import ./scene { Light, Room }
 import ./stage { Stage }
 import ./week { Evening }
+import ./wheel { BlankWheel, Knob, Picker, Wheel }
 
+// While the player chooses, the outlined window tries on the color.
 live lit_now: List<Light> = match game.phase {
   :lit(dealt) => dealt.lights
+  :asking(question, some(pick)) => [Light { room: question.target().room, hue: pick }]
+  :revealed(given) => given.question.scene.lights
   else => []
 }
 
-pub view Play(evening: Evening) {
+live outlined: Room? = match game.phase {
+  :asking(question, _) => question.target().room
+  :revealed(given) => given.question.target().room
+  else => none
+}
+
+pub view Play() {
   <Stage>
     view picture() {
       <Building panes={facade.lit_by(@lit_now)} role="img" aria-label="The apartment block">
-        if game.phase is :asking(question) { <Outline room={question.target().room}/> }
+        if @outlined is some(room) { <Outline room={room}/> }
       </Building>
     }
-    <Progress played={game.played} current={evening}/>
-    <div class="prompt" role="status"><Prompt evening={evening}/></div>
-    if game.phase is :ready(_) {
-      <button class="primary" autofocus on.click={game.glimpse()}>"Look up"</button>
-    }
+    <Progress played={game.played} current={game.evening}/>
+    <div class="prompt" role="status"><Prompt evening={game.evening}/></div>
+    <div class="controls"><Controls/></div>
   </Stage>
+}
+
+// The wheel, with the one button that's needed at its hub.
+view Controls() {
+  match game.phase {
+    :ready(_) => {
+      <BlankWheel/>
+      <button class="primary hub" autofocus on.click={game.glimpse()}>"Look up"</button>
+    }
+    :asking(_, pick) => {
+      <Picker
+        turn={game.wheel_turn}
+        pick={pick}
+        on.pick={game.choose(value)}
+        on.confirm={game.confirm()}
+      />
+      if pick is some(shade) {
+        <button
+          class="primary hub"
+          style.background-color="{hue.color(shade)}"
+          on.click={game.confirm()}
+        >
+          "That's it"
+        </button>
+      } else {
+        <button class="hub" disabled>"Pick a color"</button>
+      }
+    }
+    :revealed(given) => {
+      <Wheel turn={game.wheel_turn}><Knob shade={given.picked}/></Wheel>
+      <button class="primary hub" autofocus on.click={game.move_on()}>"Next"</button>
+    }
+    else => <BlankWheel/>
+  }
 }
 
 // The words stay the same throughout a glimpse, so that they don't draw the eye from the building.
@@ -38,7 +81,8 @@ view Prompt(evening: Evening) {
         <p>"{evening.crowd} residents are home. Their lights won't be on for long."</p>
       }
     }
-    :asking(_) => {
+    :revealed(given) => <h2>"{given.miss()}° off"</h2>
+    :asking(_, _) => {
       <h2>"What color was that window?"</h2>
       <p>"Pick it from the wheel. If you don't know, guess."</p>
     }

@@ -47,6 +47,11 @@ pub fn Week.tonight(self) -> Evening? {
   if @is_over() { none } else { evening_of(@answers.size) }
 }
 
+// The evening of the latest answer, or Monday if there's none.
+pub fn Week.latest_evening(self) -> Evening { evening_of(max(@answers.size - 1, 0)) }
+
+pub fn Week.is_between_evenings(self) -> Bool { @answers.size % glimpses_per_evening == 0 }
+
 pub fn Week.answers_on(self, evening: Evening) -> [Answer] {
   first = Int(evening) * glimpses_per_evening
   @answers[min(first, @answers.size)..min(first + glimpses_per_evening, @answers.size)]

@@ -8,6 +8,7 @@ test "a week takes six answers an evening, and then no more" {
     for done in 0..6 {
       expect week.tonight() == evening and week.answers_on(evening).size == done
       expect week.record(Answer { question: scene.deal(evening.crowd, edit rng).ask(0), picked: 0 })
+      expect week.latest_evening() == evening and week.is_between_evenings() == (done == 5)
     }
   }
 

@@ -1,0 +1,92 @@
+import test_tabs { BrowserTab, css, wait }
+
+import ./page_helpers {
+  fill_of, lights_shown, outlined_room, paint, pick_hue, point_at_hue, rotation_of, start_playing,
+  watch,
+}
+import ./scene { Light }
+
+with test_tabs
+
+fn at_a_question() -> BrowserTab {
+  tab = start_playing()
+  _ = watch(tab)
+  tab
+}
+
+fn picked(tab: BrowserTab) -> Int { rotation_of(tab, ".knob") }
+
+test "a press on the wheel picks the color that's drawn there, and the window tries it on" {
+  tab = at_a_question()
+  pick_hue(tab, 200)
+  expect picked(tab) == 200 and fill_of(tab, ".knob") == paint(200)
+  expect fill_of(tab, ".ring path:nth-child(101)") == paint(200)
+  expect tab.attribute(css(".ring path:nth-child(101)"), "d") == dial.slice(200)
+  expect lights_shown(tab) == [Light { room: outlined_room(tab), hue: 200 }]
+}
+
+test "the pick follows a drag, even off the wheel, and stays when it's let go" {
+  tab = at_a_question()
+  point_at_hue(tab, 10)
+  tab.pointer_down()
+  point_at_hue(tab, 80, radius: 175.0)
+  tab.pointer_up()
+  point_at_hue(tab, 300)
+  expect picked(tab) == 80
+}
+
+test "a touch that's interrupted keeps its color, and gives no answer" {
+  tab = at_a_question()
+  tab.finger_down(css(".picker"), 0.0, -111.0)
+  tab.finger_move(css(".picker"), 111.0, 0.0)
+  tab.cancel_touch()
+  point_at_hue(tab, 300)
+  expect (picked(tab) + rotation_of(tab, ".ring")) % 360 == 90 and tab.is_visible("That's it")
+}
+
+test "there's no answer until a color is picked" {
+  tab = at_a_question()
+  point_at_hue(tab, 40, radius: 72.0)
+  tab.pointer_down()
+  tab.pointer_up()
+  tab.press("enter")
+  expect tab.count(css(".knob")) == 0 and tab.is_disabled("Pick a color")
+}
+
+test "a glimpse can be answered by the keyboard alone" {
+  tab = at_a_question()
+  for key in ["right", "right", "right", "left", "shift+right"] { tab.press(key) }
+  expect (picked(tab) + rotation_of(tab, ".ring")) % 360 == 13
+  tab.press("enter")
+  expect tab.is_focused("Next")
+  wait(1s)
+  tab.press("enter")
+  expect tab.is_visible("Watch the building")
+}
+
+test "the wheel has no colors during a glimpse, and is turned for the next question" {
+  tab = at_a_question()
+  first_turn = rotation_of(tab, ".ring")
+  pick_hue(tab, 0)
+  tab.click("That's it")
+  wait(1s)
+  tab.click("Next")
+  expect tab.count(css(".ring")) == 0
+  _ = watch(tab)
+  expect rotation_of(tab, ".ring") != first_turn and tab.count(css(".knob")) == 0
+}
+
+test "a double click or a held Enter gives one answer, and doesn't skip past it" {
+  tab = at_a_question()
+  pick_hue(tab, 0)
+  if each(true, false) {
+    tab.double_click("That's it")
+  } else {
+    tab.key_down("enter")
+    wait(1s)
+    tab.key_repeat("enter")
+    tab.key_up("enter")
+  }
+
+  expect tab.is_visible("Next") and tab.count(css(".pips .done")) == 1
+}

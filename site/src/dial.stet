@@ -27,3 +27,11 @@ pub fn slice(shade: Hue) -> Text {
   "M{point(from, inner_radius)}L{point(from, outer_radius)}"
     + "L{point(to, outer_radius)}L{point(to, inner_radius)}Z"
 }
+
+// A line that comes in from the ring's edge at one hue, and then follows the ring for `degrees`.
+pub fn arc(from: Hue, degrees: Int) -> Text {
+  (start, end) = (F64(from), F64(from + degrees))
+  sweep = if degrees >= 0 { 1 } else { 0 }
+  "M{point(start, outer_radius + 8.0)}L{point(start, middle_radius)}"
+    + "A{middle_radius} {middle_radius} 0 0 {sweep} {point(end, middle_radius)}"
+}

@@ -65,3 +65,9 @@ pub fn pick_hue(tab: BrowserTab, shade: Hue) {
   tab.pointer_down()
   tab.pointer_up()
 }
+
+// The outlined window's light, out of those that were seen.
+pub fn target_among(tab: BrowserTab, lights: [Light]) -> Light {
+  room = outlined_room(tab)
+  lights.first_where(light => light.room == room) else panic("a dark window is outlined")
+}

@@ -26,6 +26,7 @@ button.hub {
   touch-action: manipulation;
 }
 
+button.hub:not(.primary, :disabled) { background: var(--trim); font-size: 1rem; font-weight: 600 }
 button.hub:disabled { background: none; box-shadow: none; color: var(--dim); opacity: 1 }
 
 @media (orientation: portrait), (max-width: 560px) {

@@ -6,6 +6,7 @@ import ./hue
 import ./progress { Progress }
 import ./scene { Light, Room }
 import ./stage { Stage }
+import ./verdict { Lookalike, Marks, Verdict }
 import ./week { Evening }
 import ./wheel { BlankWheel, Knob, Picker, Wheel }
 
@@ -28,6 +29,9 @@ pub view Play() {
     view picture() {
       <Building panes={facade.lit_by(@lit_now)} role="img" aria-label="The apartment block">
         if @outlined is some(room) { <Outline room={room}/> }
+        if game.phase is :revealed(given) and given.lookalike() is some(other) {
+          <Lookalike room={other.room}/>
+        }
       </Building>
     }
     <Progress played={game.played} current={game.evening}/>
@@ -63,8 +67,10 @@ view Controls() {
       }
     }
     :revealed(given) => {
-      <Wheel turn={game.wheel_turn}><Knob shade={given.picked}/></Wheel>
-      <button class="primary hub" autofocus on.click={game.move_on()}>"Next"</button>
+      <Wheel turn={game.wheel_turn} role="img" aria-label="Your pick, and the scene's colors">
+        <Marks given={given}/><Knob shade={given.picked}/>
+      </Wheel>
+      <button class="hub" autofocus on.click={game.move_on()}>"Next"</button>
     }
     else => <BlankWheel/>
   }
@@ -81,7 +87,7 @@ view Prompt(evening: Evening) {
         <p>"{evening.crowd} residents are home. Their lights won't be on for long."</p>
       }
     }
-    :revealed(given) => <h2>"{given.miss()}° off"</h2>
+    :revealed(given) => <Verdict given={given}/>
     :asking(_, _) => {
       <h2>"What color was that window?"</h2>
       <p>"Pick it from the wheel. If you don't know, guess."</p>

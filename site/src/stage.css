@@ -15,6 +15,7 @@
   position: sticky;
   top: 0;
   height: 100svh;
+  isolation: isolate;
   padding-top: 1.5rem;
 }
 

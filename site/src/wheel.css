@@ -1,4 +1,4 @@
-.wheel { display: block; width: 100%; border-radius: 50%; user-select: none }
+.wheel { display: block; width: 100%; border-radius: 50%; overflow: visible; user-select: none }
 .picker { cursor: pointer; touch-action: none }
 .picker:focus { outline: none }
 .picker:focus-visible { outline: 1px solid var(--dim); outline-offset: -0.8rem }

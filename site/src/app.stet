@@ -1,6 +1,11 @@
+import widgets/dialog
+
 import ./game
 import ./play { Play }
 import ./welcome { Welcome }
+
+// A week's answers are only ever erased once the player has agreed to it.
+claim before game.start_over() { dialog.confirm returned true }
 
 view Page() {
   // Holding Enter down would otherwise press each button as it appeared.
@@ -9,5 +14,6 @@ view Page() {
       :welcome => <Welcome/>
       else => <Play/>
     }
+    <dialog.ConfirmDialog/>
   </main>
 }

@@ -1,4 +1,6 @@
 // The state of the game, and the moves that change it.
+import storage
+
 import ./answer { Answer }
 import ./chance
 import ./hue { Hue }
@@ -19,7 +21,9 @@ pub type Phase =
   | revealed(Answer)
 
 pub var phase = Phase.welcome
-pub var played = Week()
+
+live saved = storage.slot("week", Week(), on.outside_change: leave())
+pub live played: Week = @saved.value
 
 // The wheel is turned for each question, so that a color can't be remembered as a place on it.
 pub var wheel_turn: Hue = 0
@@ -58,11 +62,23 @@ pub fn choose(shade: Hue) {
 pub fn confirm() {
   :asking(question, some(picked)) = @phase else return
   given = Answer { question, picked }
-  @phase = if @played.record(given) { :revealed(given) } else { :ready(was_interrupted: true) }
+  if @saved.change(it => it.record(given)) { @phase = :revealed(given) } else { leave() }
 }
 
 pub fn move_on() {
   if @played.is_between_evenings() { begin() } else { glimpse() }
+}
+
+pub fn start_over() {
+  glimpse.stop()
+  @saved.set(Week())
+  begin()
+}
+
+// Goes back to the first screen. Once another tab has played on, this one's scene is out of date.
+pub fn leave() {
+  glimpse.stop()
+  @phase = :welcome
 }
 
 // A scene that nobody could see would be counted as a guess, so it's thrown away.

@@ -1,14 +1,23 @@
 // Ways for a page test to see the page as a player does, and to play it.
-import test_tabs { BrowserTab, css, open_tab, wait }
+import json
+import test_tabs { BrowserTab, css, open_blank_tab, open_tab, wait }
 
 import ./hue { Hue }
 import ./scene { Light }
+import ./week { Week }
 
 // Opens the page, and goes as far as Monday's first glimpse.
 pub fn start_playing() -> BrowserTab {
   tab = open_tab("/")
   tab.click("Begin on Monday")
   tab.click("Look up")
+  tab
+}
+
+pub fn open_with(played: Week) -> BrowserTab {
+  tab = open_blank_tab()
+  tab.store(:local, "week", json.encode(played))
+  tab.visit("/")
   tab
 }
 
@@ -70,4 +79,12 @@ pub fn pick_hue(tab: BrowserTab, shade: Hue) {
 pub fn target_among(tab: BrowserTab, lights: [Light]) -> Light {
   room = outlined_room(tab)
   lights.first_where(light => light.room == room) else panic("a dark window is outlined")
+}
+
+// Sits through a glimpse that has just begun, and answers `error` degrees from the truth.
+pub fn answer_glimpse(tab: BrowserTab, error: Int = 0) {
+  target = target_among(tab, watch(tab))
+  pick_hue(tab, hue.turn(target.hue, error))
+  tab.click("That's it")
+  wait(1s)
 }

@@ -3,6 +3,7 @@ import ./building { Building, Outline }
 import ./chance
 import ./facade
 import ./game
+import ./new_week { NewWeekButton }
 import ./stage { Stage }
 
 pub view Welcome() {
@@ -42,7 +43,14 @@ pub view Welcome() {
       "When you miss, was the memory blurred, borrowed from a neighbor, or never there at all? "
       "By Sunday you'll see the building as your memory keeps it."
     </p>
-    <button class="primary" autofocus on.click={game.begin()}>"Begin on Monday"</button>
-    <small class="muted">"It takes about five minutes, and needs full color vision."</small>
+    if game.played.answers.is_empty() {
+      <button class="primary" autofocus on.click={game.begin()}>"Begin on Monday"</button>
+      <small class="muted">"It takes about five minutes, and needs full color vision."</small>
+    } else {
+      <button class="primary" autofocus on.click={game.begin()}>
+        "Carry on with {game.evening.title}"
+      </button>
+      <NewWeekButton/>
+    }
   </Stage>
 }

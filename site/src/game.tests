@@ -1,0 +1,77 @@
+import json
+import test_tabs { BrowserTab, css, open_blank_tab, open_tab, wait }
+
+import ./helpers { Player }
+import ./page_helpers { answer_glimpse, open_with, pick_hue, start_playing, watch }
+
+with test_tabs
+
+fn answer_count(tab: BrowserTab) -> Int { tab.count(css(".pips .done")) }
+
+test "answers outlast a reload, and a question that wasn't answered is dropped" {
+  tab = start_playing()
+  answer_glimpse(tab)
+  tab.click("Next")
+  _ = watch(tab)
+  tab.reload()
+  tab.click("Carry on with Monday")
+  expect answer_count(tab) == 1 and tab.is_visible("Look up")
+}
+
+test "a saved week goes on with its own evening and crowd" {
+  tab = open_with(Player {}.play(14, seed: 1))
+  tab.click("Carry on with Wednesday")
+  expect tab.texts(css("[aria-current=step]")) == ["Wed"]
+  expect tab.count(css("[aria-current=step] .done")) == 2 and answer_count(tab) == 14
+  expect tab.has_text(css(".prompt"), "4 residents are home.")
+  tab.click("Look up")
+  expect watch(tab).size == 4
+}
+
+test "a new week is only started once that's confirmed" {
+  tab = open_with(Player {}.play(14, seed: 1))
+  tab.click("Start a new week")
+  expect tab.is_visible("This erases your 14 answers.")
+  tab.click("Cancel")
+  expect tab.is_visible("Carry on with Wednesday")
+
+  tab.click("Start a new week")
+  tab.click("Erase and start")
+  expect tab.is_visible("Monday evening") and answer_count(tab) == 0
+}
+
+test "a damaged save gives a fresh start" {
+  tab = open_blank_tab()
+  tab.store(:local, "week", `{"answers":[{"picked":900}]}`)
+  tab.visit("/")
+  expect tab.is_visible("Begin on Monday")
+}
+
+test "the game goes on when the browser's storage is full" {
+  tab = start_playing()
+  tab.set_storage_full(true)
+  answer_glimpse(tab)
+  tab.click("Next")
+  answer_glimpse(tab)
+  expect answer_count(tab) == 2
+}
+
+test "when two tabs are playing, an answer in one takes back the other's question" {
+  (first, second) = (start_playing(), start_playing())
+  answer_glimpse(first)
+  expect second.count(css(".outline")) == 0
+  second.click("Carry on with Monday")
+  second.click("Look up")
+  answer_glimpse(second)
+  expect answer_count(second) == 2 and first.is_visible("Carry on with Monday")
+}
+
+test "an answer isn't added to an evening that another tab has reached unheard" {
+  tab = start_playing()
+  _ = watch(tab)
+  pick_hue(tab, 0)
+  tab.store(:local, "week", json.encode(Player {}.play(6, seed: 1)), is_heard: false)
+  tab.click("That's it")
+  tab.click("Carry on with Tuesday")
+  expect answer_count(tab) == 6
+}

@@ -2,7 +2,7 @@
 
 @palette { color: #8f9bd6; gray: cool; buttons: ink }
 
-/* It's always night, and nothing but a window or the wheel has a strong color. */
+/* It's always night. During a glimpse, nothing but the windows has a strong color. */
 :root {
   color-scheme: dark;
   --font-heading: "Iowan Old Style", "Palatino Linotype", Palatino, Charter, Georgia, serif;
@@ -15,6 +15,9 @@
   --line: #ffffff22;
   --moonlight: #f4efe2;
   --dim: #aab0cc;
+  --blur: #f0cf7a;
+  --swap: #9cc0ff;
+  --guess: #8f95b3;
 }
 
 body {

@@ -1,6 +1,7 @@
 import widgets/dialog
 
 import ./game
+import ./nightfall { Nightfall }
 import ./play { Play }
 import ./welcome { Welcome }
 
@@ -12,6 +13,7 @@ view Page() {
   <main on.keydown={if event.repeat and event.key == "Enter" { event.prevent_default() }}>
     match game.phase {
       :welcome => <Welcome/>
+      :nightfall => <Nightfall played={game.played} tomorrow={game.evening}/>
       else => <Play/>
     }
     <dialog.ConfirmDialog/>

@@ -10,6 +10,7 @@
 .glow { opacity: 0.75 }
 .silhouette { fill: #12152a; opacity: 0.82 }
 .bars { fill: none; stroke: var(--wall); stroke-width: 1.5 }
+.floor-name { fill: var(--dim); font: italic 17px var(--font-heading); text-anchor: end }
 
 .outline rect {
   fill: none;

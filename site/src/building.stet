@@ -3,6 +3,7 @@ import ./facade { Pane, pane_height, pane_width }
 import ./hue { Hue }
 import ./scene { Room }
 import ./scenery
+import ./week { Evening }
 
 // What stands in a window. Each is a small shadow, which leaves most of the color in view.
 const silhouettes: List<Text> = [
@@ -68,4 +69,12 @@ pub view Outline(room: Room) {
   <g class="outline" data-room={room} transform={facade.place(room)}>
     <rect x="-7" y="-7" width={pane_width + 14} height={pane_height + 15} rx="6"/>
   </g>
+}
+
+// Names each floor after the evening whose answers it holds.
+pub view FloorNames() {
+  for evening in Evening.all {
+    top = facade.top_of(Int(evening) * scene.rooms_per_floor)
+    <text class="floor-name" x="52" y={top + 29}>{evening.short_title()}</text>
+  }
 }

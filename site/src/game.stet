@@ -19,6 +19,7 @@ pub type Phase =
   | dark
   | asking(Question, pick: Hue?)
   | revealed(Answer)
+  | nightfall
 
 pub var phase = Phase.welcome
 
@@ -66,7 +67,7 @@ pub fn confirm() {
 }
 
 pub fn move_on() {
-  if @played.is_between_evenings() { begin() } else { glimpse() }
+  if @played.is_between_evenings() { @phase = :nightfall } else { glimpse() }
 }
 
 pub fn start_over() {

@@ -40,3 +40,15 @@ fn Player.pick(self, question: Question, edit rng: Rng) -> Hue {
 
   hue.turn(light.hue, (rng.normal() * @blur).round().to_int_clamped())
 }
+
+// A week whose colors are 45° apart from 0, which is the one that's asked about each time. The
+// picks go round the list that's given.
+pub fn week_of(glimpses: Int, picks: [Hue]) -> Week {
+  var played = Week()
+  for glimpse in 0..glimpses {
+    hues = List<Hue>.filled_by(week.evening_of(glimpse).crowd, i => i * 45)
+    expect played.record(answer_to(hues, picks[glimpse % picks.size]))
+  }
+
+  played
+}

@@ -1,5 +1,6 @@
 import widgets/dialog
 
+import ./ending { Ending }
 import ./game
 import ./nightfall { Nightfall }
 import ./play { Play }
@@ -11,10 +12,14 @@ claim before game.start_over() { dialog.confirm returned true }
 view Page() {
   // Holding Enter down would otherwise press each button as it appeared.
   <main on.keydown={if event.repeat and event.key == "Enter" { event.prevent_default() }}>
-    match game.phase {
-      :welcome => <Welcome/>
-      :nightfall => <Nightfall played={game.played} tomorrow={game.evening}/>
-      else => <Play/>
+    if game.ending is some(kept) {
+      <Ending kept={kept}/>
+    } else {
+      match game.phase {
+        :welcome => <Welcome/>
+        :nightfall => <Nightfall played={game.played} tomorrow={game.evening}/>
+        else => <Play/>
+      }
     }
     <dialog.ConfirmDialog/>
   </main>

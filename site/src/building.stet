@@ -39,7 +39,12 @@ pub view Building(panes: [Pane], children: view(), ...svg) {
     <scenery.Surroundings/>
     <scenery.Walls/>
     for room, pane in panes key room {
-      <g class="window" data-room={room} transform={facade.place(room)}>
+      <g
+        class="window"
+        data-room={room}
+        transform={facade.place(room)}
+        style.animation-delay="{room * 45}ms"
+      >
         <Glazing pane={pane} room={room}/>
       </g>
     }
@@ -49,12 +54,29 @@ pub view Building(panes: [Pane], children: view(), ...svg) {
 
 view Glazing(pane: Pane, room: Room) {
   match pane {
-    :dark => <rect class="dark-glass" width={pane_width} height={pane_height}/>
+    :dark => {
+      <rect class="dark-glass" width={pane_width} height={pane_height}/>
+      <Bars/>
+    }
     :lit(shade) => {
       <Lamplight shade={shade}/>
       <path class="silhouette" d={silhouettes[(room * 5 + room / 6) % silhouettes.size]}/>
+      <Bars/>
+    }
+    // The room's own color shows in a corner, under the one that it borrowed.
+    :swapped(own, borrowed) => {
+      <Lamplight shade={borrowed}/>
+      <path class="own-color" d="M{pane_width} 22V{pane_height}H30Z" fill="{hue.color(own)}"/>
+      <path class="arrows" d="M11 14H35M29 8l6 6l-6 6M33 29H9M15 23l-6 6l6 6"/>
+    }
+    :blank => {
+      <rect class="fog" width={pane_width} height={pane_height}/>
+      <text class="question-mark" x="27" y="32" aria-hidden="true">"?"</text>
     }
   }
+}
+
+view Bars() {
   <path class="bars" d="M27 0V{pane_height}M0 14H{pane_width}"/>
 }
 

@@ -7,7 +7,7 @@ pub const height = 610
 pub const pane_width = 54
 pub const pane_height = 46
 
-pub type Pane = dark | lit(Hue)
+pub type Pane = dark | lit(Hue) | swapped(own: Hue, borrowed: Hue) | blank
 
 pub fn floor_of(room: Room) -> Int { room / scene.rooms_per_floor }
 

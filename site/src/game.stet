@@ -4,6 +4,7 @@ import storage
 import ./answer { Answer }
 import ./chance
 import ./hue { Hue }
+import ./portrait { Portrait }
 import ./scene { Question, Scene }
 import ./week { Evening, Week }
 
@@ -33,6 +34,13 @@ pub var wheel_turn: Hue = 0
 pub live evening: Evening = match @phase {
   :revealed(_) => @played.latest_evening()
   else => @played.tonight() else :sunday
+}
+
+// The final picture, which is there once the last answer has been seen.
+pub live ending: Portrait? = if @played.is_over() and @phase is not :revealed(_) {
+  portrait.of(@played.answers)
+} else {
+  none
 }
 
 pub fn begin() { @phase = :ready(was_interrupted: false) }

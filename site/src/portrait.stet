@@ -2,7 +2,7 @@
 import ./answer { Answer }
 import ./breakdown { Breakdown }
 import ./causes { ByCause, Cause }
-import ./hue { Hue }
+import ./facade { Pane }
 
 // An answer, the cause that the picture puts it down to, and each cause's chance in percent.
 pub data Keepsake { answer: Answer, fate: Cause, chances: ByCause<Int> }
@@ -67,12 +67,12 @@ fn best_blank_for(cause: Cause, fates: [Cause], chances: [ByCause<F64>]) -> Int 
   blanks.max_by(i => chances[i].of(cause)) else panic("the quotas add up to the number of rooms")
 }
 
-// The color that memory kept for the room, which is none if it's blank.
-pub fn Keepsake.kept_hue(self) -> Hue? {
+// What the room's window shows, as memory kept it.
+pub fn Keepsake.pane(self) -> Pane {
   match @fate {
-    :blur => @answer.picked
-    :swap => @answer.nearest_neighbor().hue
-    :guess => none
+    :blur => :lit(@answer.picked)
+    :swap => :swapped(own: @answer.truth(), borrowed: @answer.nearest_neighbor().hue)
+    :guess => :blank
   }
 }
 

@@ -1,4 +1,5 @@
 import ./helpers { Player, answer_to }
+import ./hue { Hue }
 
 fn portrait_of(answers: [Answer]) -> Portrait { of(answers) else panic("too few answers") }
 
@@ -6,7 +7,8 @@ test "each room keeps the pick, the neighbor's color or nothing" {
   picks: List<Hue> = List.filled_by(42, i => [3, 357, 176, 2, 90, 1][i % 6])
   rooms = portrait_of(picks.map(picked => answer_to([0, 180], picked))).rooms
   expect rooms[..6].map(room => room.fate) == [:blur, :blur, :swap, :blur, :guess, :blur]
-  expect rooms[..6].map(room => room.kept_hue()) == [3, 357, 180, 2, none, 1]
+  expect rooms[..6].map(room => room.pane())
+    == [:lit(3), :lit(357), :swapped(0, 180), :lit(2), :blank, :lit(1)]
   expect not rooms.any(room => room.is_close_call())
 }
 

@@ -1,0 +1,4 @@
+h2 { font-size: clamp(1.5rem, 2.4vw, 1.9rem); outline: none }
+.tally { margin-top: 0.4rem; font-size: 0.95rem }
+.segmented { display: grid; grid-template-columns: 1fr 1fr; width: 100% }
+footer { display: flex; flex-wrap: wrap; gap: 0.5rem; justify-content: space-between }

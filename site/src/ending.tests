@@ -1,0 +1,72 @@
+import test_tabs { css, wait }
+
+import ./helpers { Player, week_of }
+import ./hue { Hue }
+import ./page_helpers { answer_glimpse, fill_of, open_with, paint, start_playing }
+
+with test_tabs
+
+// On each evening, four picks are within 2° of the truth, one is 1° from the neighbor at 45°, and
+// one is as far from the lit colors as it can be. Seven plain guesses suggest an eighth that hit a
+// neighbor by luck, and that's likeliest on Sunday, when there are the most neighbors to hit.
+const mixed_picks: List<Hue> = [2, 358, 46, 1, 337, 0]
+
+test "a whole week of true answers ends with every room sharp" {
+  set_time_limit(180s)
+  tab = start_playing()
+  for evening in 0..7 {
+    for glimpse in 0..6 {
+      answer_glimpse(tab, error: glimpse - 3)
+      expect tab.count(css(".light")) == evening + 2
+      tab.click("Next")
+    }
+
+    expect tab.count(css(".shares")) == if evening >= 3 { 1 } else { 0 }
+    if evening == 6 { break }
+    tab.click(css("button.primary"))
+    wait(1s)
+    tab.click("Look up")
+  }
+
+  expect tab.texts(css(".tally"))
+    == ["Each room is one of your answers: 42 sharp, 0 swapped, 0 blank."]
+  expect tab.texts(css(".shares strong")) == ["100%", "0%", "0%"]
+}
+
+test "the building has the rooms that its words and shares say" {
+  tab = open_with(week_of(42, mixed_picks))
+  expect tab.texts(css(".tally"))
+    == ["Each room is one of your answers: 28 sharp, 6 swapped, 8 blank."]
+  expect [".silhouette", ".arrows", ".fog"].map(mark => tab.count(css(mark))) == [28, 6, 8]
+  expect tab.texts(css(".shares strong")) == ["66%", "14%", "20%"]
+
+  for floor in 0..6 {
+    window = List.filled_by(6, i => ".window[data-room='{floor * 6 + i}']")
+    expect fill_of(tab, "{window[1]} .light") == paint(358)
+    expect fill_of(tab, "{window[2]} .light") == paint(45)
+    expect fill_of(tab, "{window[2]} .own-color") == paint(0)
+    expect tab.count(css("{window[4]} .fog")) == 1
+  }
+
+  expect tab.count(css("[data-room='38'] .fog, [data-room='40'] .fog")) == 2
+}
+
+test "the building can be lit as it really was, and back again" {
+  played = Player { swaps: 0.2, guesses: 0.2, blur: 15.0 }.play(42, seed: 1)
+  tab = open_with(played)
+  tab.click("As it was")
+  for room, given in played.answers {
+    expect fill_of(tab, ".window[data-room='{room}'] .light") == paint(given.truth())
+  }
+
+  expect tab.count(css(".arrows, .fog")) == 0
+  tab.click("As you kept it")
+  expect tab.count(css(".arrows")) > 0 and tab.count(css(".fog")) > 0
+}
+
+test "a new week can be started from the ending" {
+  tab = open_with(week_of(42, mixed_picks))
+  tab.click("Start a new week")
+  tab.click("Erase and start")
+  expect tab.is_visible("Monday evening")
+}

@@ -1,20 +1,36 @@
 // The last screen, which lights the building as the player's memory keeps it.
-import ./building { Building, FloorNames }
+import widgets/tabs
+
+import ./building { Building, FloorNames, Outline }
 import ./causes { Cause }
 import ./facade { Pane }
 import ./ledger { Shares }
 import ./new_week { NewWeekButton }
 import ./portrait { Portrait }
+import ./scene { Room }
 import ./stage { Stage }
+import ./visit { Doors, Visit }
+
+table Topic | title: Str {
+  shares | "Your memory"
+  room | "One room"
+}
 
 pub view Ending(kept: Portrait) {
   var shows_truth = false
+  var topic = Topic.shares
+  var visited: Room = 0
 
   live panes =
     kept.rooms.map(room => if @shows_truth { Pane.lit(room.answer.truth()) } else { room.pane() })
   live tally = Cause.all.map(cause => "{kept.count(cause)} {cause.room_word}").join(", ")
 
-  <Stage>
+  fn visit_room(room: Room) {
+    @visited = room
+    @topic = :room
+  }
+
+  <Stage class="tall">
     view picture() {
       <Building
         panes={@panes}
@@ -23,6 +39,8 @@ pub view Ending(kept: Portrait) {
         aria-label="Your answers, a floor to an evening"
       >
         <FloorNames/>
+        if @topic == :room { <Outline room={@visited}/> }
+        <Doors rooms={kept.rooms} current={@visited} on.visit={visit_room(value)}/>
       </Building>
     }
     <div>
@@ -35,7 +53,18 @@ pub view Ending(kept: Portrait) {
       </button>
       <button aria-pressed={@shows_truth} on.click={@shows_truth = true}>"As it was"</button>
     </div>
-    <Shares found={kept.breakdown}/>
+    <tabs.Tabs id="topics" aria-label="Results" items={Topic.all} selected={@topic} on.select={@topic = value}>
+      view label(item) { {item.title} }
+    </tabs.Tabs>
+    <tabs.Panel id="topics" class="topic">
+      match @topic {
+        :shares => {
+          <Shares found={kept.breakdown}/>
+          <p class="hint muted">"Choose any window to see the glimpse behind it."</p>
+        }
+        :room => <Visit room={@visited} kept={kept.rooms[@visited]}/>
+      }
+    </tabs.Panel>
     <footer><NewWeekButton/></footer>
   </Stage>
 }

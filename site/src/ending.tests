@@ -1,15 +1,9 @@
 import test_tabs { css, wait }
 
-import ./helpers { Player, week_of }
-import ./hue { Hue }
+import ./helpers { Player, mixed_picks, week_of }
 import ./page_helpers { answer_glimpse, fill_of, open_with, paint, start_playing }
 
 with test_tabs
-
-// On each evening, four picks are within 2° of the truth, one is 1° from the neighbor at 45°, and
-// one is as far from the lit colors as it can be. Seven plain guesses suggest an eighth that hit a
-// neighbor by luck, and that's likeliest on Sunday, when there are the most neighbors to hit.
-const mixed_picks: List<Hue> = [2, 358, 46, 1, 337, 0]
 
 test "a whole week of true answers ends with every room sharp" {
   set_time_limit(180s)

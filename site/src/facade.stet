@@ -20,6 +20,13 @@ pub fn top_of(room: Room) -> Int { 476 - 62 * floor_of(room) }
 // A transform that puts the origin at the top left corner of the room's window.
 pub fn place(room: Room) -> Text { "translate({left_of(room)} {top_of(room)})" }
 
+// The room that's a step away, or the same one at the building's edge.
+pub fn next_door(room: Room, across: Int = 0, up: Int = 0) -> Room {
+  column = (column_of(room) + across).clamp(0, scene.rooms_per_floor - 1)
+  floor = (floor_of(room) + up).clamp(0, scene.floors - 1)
+  floor * scene.rooms_per_floor + column
+}
+
 pub fn address(room: Room) -> Text { "floor {floor_of(room) + 1}, window {column_of(room) + 1}" }
 
 // A pane for every room, all dark but for these lights.

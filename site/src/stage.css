@@ -41,6 +41,9 @@
   background: #0a0d1cf5;
 }
 
+/* A panel whose height changes is held at the top, so that its controls stay where they are. */
+.tall .panel { align-self: start; gap: 0.9rem }
+
 @media (orientation: portrait), (max-width: 560px) {
   .stage {
     grid-template: auto 1fr / minmax(0, 1fr);

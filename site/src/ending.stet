@@ -5,6 +5,8 @@ import ./building { Building, FloorNames, Outline }
 import ./causes { Cause }
 import ./facade { Pane }
 import ./ledger { Shares }
+import ./method { Method }
+import ./misses { Misses }
 import ./new_week { NewWeekButton }
 import ./portrait { Portrait }
 import ./scene { Room }
@@ -12,8 +14,10 @@ import ./stage { Stage }
 import ./visit { Doors, Visit }
 
 table Topic | title: Str {
-  shares | "Your memory"
-  room | "One room"
+  shares | "Shares"
+  room | "Rooms"
+  misses | "Misses"
+  method | "Method"
 }
 
 pub view Ending(kept: Portrait) {
@@ -63,6 +67,8 @@ pub view Ending(kept: Portrait) {
           <p class="hint muted">"Choose any window to see the glimpse behind it."</p>
         }
         :room => <Visit room={@visited} kept={kept.rooms[@visited]}/>
+        :misses => <Misses kept={kept}/>
+        :method => <Method/>
       }
     </tabs.Panel>
     <footer><NewWeekButton/></footer>

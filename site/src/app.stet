@@ -1,4 +1,5 @@
 import widgets/dialog
+import widgets/toasts
 
 import ./ending { Ending }
 import ./game
@@ -22,5 +23,6 @@ view Page() {
       }
     }
     <dialog.ConfirmDialog/>
+    <toasts.ToastList/>
   </main>
 }

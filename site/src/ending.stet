@@ -1,5 +1,6 @@
 // The last screen, which lights the building as the player's memory keeps it.
 import widgets/tabs
+import widgets/toasts
 
 import ./building { Building, FloorNames, Outline }
 import ./causes { Cause }
@@ -9,15 +10,16 @@ import ./method { Method }
 import ./misses { Misses }
 import ./new_week { NewWeekButton }
 import ./portrait { Portrait }
+import ./postcard
 import ./scene { Room }
 import ./stage { Stage }
 import ./visit { Doors, Visit }
 
 table Topic | title: Str {
-  shares | "Shares"
-  room | "Rooms"
-  misses | "Misses"
-  method | "Method"
+  shares    | "Shares"
+  room      | "Rooms"
+  misses    | "Misses"
+  method    | "Method"
 }
 
 pub view Ending(kept: Portrait) {
@@ -57,7 +59,13 @@ pub view Ending(kept: Portrait) {
       </button>
       <button aria-pressed={@shows_truth} on.click={@shows_truth = true}>"As it was"</button>
     </div>
-    <tabs.Tabs id="topics" aria-label="Results" items={Topic.all} selected={@topic} on.select={@topic = value}>
+    <tabs.Tabs
+      id="topics"
+      aria-label="Results"
+      items={Topic.all}
+      selected={@topic}
+      on.select={@topic = value}
+    >
       view label(item) { {item.title} }
     </tabs.Tabs>
     <tabs.Panel id="topics" class="topic">
@@ -71,6 +79,19 @@ pub view Ending(kept: Portrait) {
         :method => <Method/>
       }
     </tabs.Panel>
-    <footer><NewWeekButton/></footer>
+    <footer>
+      <button on.click={copy_result(kept)}>"Copy my result"</button>
+      <NewWeekButton/>
+    </footer>
   </Stage>
+}
+
+action copy_result(kept: Portrait) {
+  skip if running
+
+  if await Clipboard.write(postcard.write(kept)) {
+    toasts.show("Copied. Paste it to a friend.", kind: :success)
+  } else {
+    toasts.show("This browser wouldn't copy it.", kind: :error)
+  }
 }

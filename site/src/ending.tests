@@ -64,3 +64,13 @@ test "a new week can be started from the ending" {
   tab.click("Erase and start")
   expect tab.is_visible("Monday evening")
 }
+
+test "the result is copied with Sunday on top, as in the picture" {
+  tab = open_with(week_of(42, mixed_picks))
+  tab.click("Copy my result")
+  expect tab.copied()
+    == "The Color of That Window\n🟨🟨⬛🟨⬛🟨\n"
+      + "🟨🟨🔁🟨⬛🟨\n".repeat(6)
+      + "🟨 66% slight blur\n🔁 14% borrowed\n⬛ 20% pure guess"
+  expect tab.is_visible("Copied. Paste it to a friend.")
+}

@@ -1,4 +1,7 @@
-import test_tabs { css, open_tab, wait }
+import test_tabs { BrowserTab, css, open_tab, wait }
+
+import ./helpers { Player }
+import ./page_helpers { answer_glimpse, open_with }
 
 with test_tabs
 
@@ -10,4 +13,41 @@ test "the first screen acts out a glimpse" {
   expect tab.count(css(".light")) == 0 and tab.count(css(".outline")) == 1
   wait(2s)
   expect tab.count(css(".light")) == 8 and tab.count(css(".outline")) == 0
+}
+
+fn is_in_view(tab: BrowserTab, selector: Str, height: Int) -> Bool {
+  tab.bounding_boxes(css(selector)).all(box => box.y >= 0.0 and box.y + box.height <= F64(height))
+}
+
+test "every window and the whole wheel are in view together, on any screen" {
+  (width, height) = each((360, 640), (844, 390), (820, 1180), (1366, 650))
+  tab = open_with(Player {}.play(23, seed: 1))
+  tab.resize(width, height)
+  tab.click("Carry on with Thursday")
+  wait(1s)
+  tab.click("Look up")
+  answer_glimpse(tab)
+  expect is_in_view(tab, ".dark-glass, .light, .wheel", height)
+
+  // The evening's summary may have been scrolled, which mustn't hide the next scene.
+  tab.click("Next")
+  wait(1s)
+  expect not tab.overflows_horizontally(css("html"))
+  tab.click("On to Friday")
+  expect is_in_view(tab, ".dark-glass, .wheel", height)
+}
+
+test "each part of the ending fits a phone" {
+  tab = open_with(Player { swaps: 0.2, guesses: 0.2, blur: 15.0 }.play(42, seed: 1))
+  tab.resize(320, 640)
+  for topic in ["Shares", "Rooms", "Misses", "Method"] {
+    tab.click(topic)
+    expect not tab.overflows_horizontally(css("html, .panel"))
+  }
+}
+
+test "random clicks and keys never break the page" {
+  set_time_limit(120s)
+  tab = open_with(Player { swaps: 0.2, guesses: 0.2, blur: 15.0 }.play(each(0, 41, 42), seed: 1))
+  tab.run_random_steps(60)
 }

@@ -52,7 +52,7 @@ pub view Building(panes: [Pane], children: view(), ...svg) {
   </svg>
 }
 
-view Glazing(pane: Pane, room: Room) {
+pub view Glazing(pane: Pane, room: Room) {
   match pane {
     :dark => {
       <rect class="dark-glass" width={pane_width} height={pane_height}/>

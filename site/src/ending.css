@@ -1,6 +1,30 @@
 h2 { font-size: clamp(1.5rem, 2.4vw, 1.9rem); outline: none }
-.tally { margin-top: 0.4rem; font-size: 0.95rem }
-.segmented { display: grid; grid-template-columns: 1fr 1fr; width: 100% }
+.lead { margin-top: 0.3rem; font-size: 0.85rem }
+
+.tally { display: flex; justify-content: space-between; margin: 0; padding: 0; list-style: none }
+.tally li { display: flex; align-items: center; gap: 0.4rem; margin: 0; font-size: 0.9rem }
+.tally svg { width: clamp(1.5rem, 7vw, 2.1rem) }
+
+.segmented { display: grid; grid-template-columns: 1fr 1fr; width: 100%; background: #161a30 }
+.segmented button { color: var(--dim) }
+.segmented [aria-pressed="true"] { background: var(--trim); color: var(--moonlight) }
+
+/* There's room for the tallest topic, so that the tabs stay where they are. */
+.topic {
+  display: grid;
+  align-content: center;
+  gap: 0.7rem;
+  min-height: 22.5rem;
+  padding: 0;
+}
+
+.topic :global(.bar) { height: 2.5rem; margin-bottom: 0.75rem }
+.topic :global(.shares) { gap: 1.25rem }
+.topic :global(.shares strong) { font: 2rem/1 var(--font-heading) }
+
 footer { display: flex; flex-wrap: wrap; gap: 0.5rem; justify-content: space-between }
-.topic { display: grid; align-content: start; gap: 0.7rem; padding: 0 }
-.hint { font-size: 0.875rem }
+.copy { background: var(--trim) }
+
+@media (orientation: portrait), (max-width: 560px) {
+  .topic { align-content: start }
+}

@@ -2,7 +2,7 @@
 import widgets/tabs
 import widgets/toasts
 
-import ./building { Building, FloorNames, Outline }
+import ./building { Building, FloorNames, Glazing, Outline }
 import ./causes { Cause }
 import ./facade { Pane }
 import ./ledger { Shares }
@@ -29,14 +29,13 @@ pub view Ending(kept: Portrait) {
 
   live panes =
     kept.rooms.map(room => if @shows_truth { Pane.lit(room.answer.truth()) } else { room.pane() })
-  live tally = Cause.all.map(cause => "{kept.count(cause)} {cause.room_word}").join(", ")
 
   fn visit_room(room: Room) {
     @visited = room
     @topic = :room
   }
 
-  <Stage class="tall">
+  <Stage class="snug">
     view picture() {
       <Building
         panes={@panes}
@@ -51,8 +50,9 @@ pub view Ending(kept: Portrait) {
     }
     <div>
       <h2 tabindex="-1" autofocus>"The building you remember"</h2>
-      <p class="tally muted">"Each room is one of your answers: {@tally}."</p>
+      <p class="lead muted">"Each room is an answer. Choose one to see it again."</p>
     </div>
+    <Tally kept={kept}/>
     <div class="segmented" role="group" aria-label="Light the building">
       <button aria-pressed={not @shows_truth} on.click={@shows_truth = false}>
         "As you kept it"
@@ -70,20 +70,37 @@ pub view Ending(kept: Portrait) {
     </tabs.Tabs>
     <tabs.Panel id="topics" class="topic">
       match @topic {
-        :shares => {
-          <Shares found={kept.breakdown}/>
-          <p class="hint muted">"Choose any window to see the glimpse behind it."</p>
-        }
+        :shares => <Shares found={kept.breakdown}/>
         :room => <Visit room={@visited} kept={kept.rooms[@visited]}/>
         :misses => <Misses kept={kept}/>
         :method => <Method/>
       }
     </tabs.Panel>
     <footer>
-      <button on.click={copy_result(kept)}>"Copy my result"</button>
+      <button class="copy" on.click={copy_result(kept)}>"Copy my result"</button>
       <NewWeekButton/>
     </footer>
   </Stage>
+}
+
+// How many rooms there are of each kind, which is also the picture's key.
+view Tally(kept: Portrait) {
+  <ul class="tally">
+    for cause in Cause.all {
+      <li>
+        <svg viewBox="0 0 {facade.pane_width} {facade.pane_height}" aria-hidden="true">
+          <Glazing pane={sample_pane(cause)} room={0}/>
+        </svg>
+        <span><b>{kept.count(cause)}</b> " {cause.room_word}"</span>
+      </li>
+    }
+  </ul>
+}
+
+table sample_pane(cause: Cause) -> Pane {
+  :blur  => :lit(85)
+  :swap  => :swapped(own: 85, borrowed: 255)
+  :guess => :blank
 }
 
 action copy_result(kept: Portrait) {

@@ -22,16 +22,15 @@ test "a whole week of true answers ends with every room sharp" {
     tab.click("Look up")
   }
 
-  expect tab.texts(css(".tally"))
-    == ["Each room is one of your answers: 42 sharp, 0 swapped, 0 blank."]
+  expect tab.texts(css(".tally span")) == ["42 sharp", "0 swapped", "0 blank"]
   expect tab.texts(css(".shares strong")) == ["100%", "0%", "0%"]
 }
 
 test "the building has the rooms that its words and shares say" {
   tab = open_with(week_of(42, mixed_picks))
-  expect tab.texts(css(".tally"))
-    == ["Each room is one of your answers: 28 sharp, 6 swapped, 8 blank."]
-  expect [".silhouette", ".arrows", ".fog"].map(mark => tab.count(css(mark))) == [28, 6, 8]
+  expect tab.texts(css(".tally span")) == ["28 sharp", "6 swapped", "8 blank"]
+  expect [".silhouette", ".arrows", ".fog"].map(mark => tab.count(css(".window {mark}")))
+    == [28, 6, 8]
   expect tab.texts(css(".shares strong")) == ["66%", "14%", "20%"]
 
   for floor in 0..6 {
@@ -53,9 +52,9 @@ test "the building can be lit as it really was, and back again" {
     expect fill_of(tab, ".window[data-room='{room}'] .light") == paint(given.truth())
   }
 
-  expect tab.count(css(".arrows, .fog")) == 0
+  expect tab.count(css(".window .arrows, .window .fog")) == 0
   tab.click("As you kept it")
-  expect tab.count(css(".arrows")) > 0 and tab.count(css(".fog")) > 0
+  expect tab.count(css(".window .arrows")) > 0 and tab.count(css(".window .fog")) > 0
 }
 
 test "a new week can be started from the ending" {

@@ -9,7 +9,6 @@ pub view Ledger(answers: [Answer]) {
 
   <section class="ledger" aria-label="Where your answers came from">
     if @found is some(found) {
-      <h3>"Where your {answers.size} answers came from"</h3>
       <Shares found={found}/>
     } else {
       <h3>"Blur, borrowing or guessing?"</h3>
@@ -26,6 +25,7 @@ pub view Ledger(answers: [Answer]) {
 }
 
 pub view Shares(found: Breakdown) {
+  <h3>"Where your {found.fit.chances.size} answers came from"</h3>
   <div class="bar" aria-hidden="true">
     for cause in Cause.all {
       <span class="cause-{cause.name}" style.width="{found.percent.of(cause)}%"></span>
@@ -39,7 +39,7 @@ pub view Shares(found: Breakdown) {
         <b>{cause.title}</b>
         <strong>"{found.percent.of(cause)}%"</strong>
         <small class="gloss">{gloss(cause, found)}</small>
-        <small class="range">"likely {range.low}–{range.high}"</small>
+        <small class="range">"likely {range.low}–{range.high}%"</small>
       </li>
     }
   </ul>

@@ -8,7 +8,7 @@ import ./week { Evening }
 const left = 62.0
 const units_per_degree = 1.45
 const top = 22.0
-const row_height = 30.0
+const row_height = 40.0
 const bottom = top + 7.0 * row_height
 
 fn x_of(miss: Int) -> F64 { left + F64(miss) * units_per_degree }
@@ -50,7 +50,7 @@ view Row(evening: Evening, rooms: [Keepsake]) {
       <path
         class="dot {room.fate.name}"
         d={shape(room.fate)}
-        transform="translate({x_of(room.answer.miss()).to_fixed(1)} {3 * i - 7})"
+        transform="translate({x_of(room.answer.miss()).to_fixed(1)} {4 * i - 10})"
         fill="{hue.color(room.answer.picked)}"
       />
     }

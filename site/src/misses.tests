@@ -12,8 +12,8 @@ test "the chart has each evening's mean miss, with Monday at the bottom" {
   expect tab.texts(css(".day"))
     == ["Mon · 2", "Tue · 3", "Wed · 4", "Thu · 5", "Fri · 6", "Sat · 7", "Sun · 8"]
   expect tab.texts(css(".mean")) == ["10°", "20°", "30°", "40°", "50°", "60°", "70°"]
-  expect tab.attribute(css(".evening:first-of-type"), "transform") == "translate(0 217)"
-  expect tab.attribute(css(".evening:last-of-type"), "transform") == "translate(0 37)"
+  expect tab.attribute(css(".evening:first-of-type"), "transform") == "translate(0 282)"
+  expect tab.attribute(css(".evening:last-of-type"), "transform") == "translate(0 42)"
 }
 
 test "each answer has a mark at its miss, in its color and its room's shape" {
@@ -24,6 +24,6 @@ test "each answer has a mark at its miss, in its color and its room's shape" {
   // The axis has 0° at 62 and 45° at 127.25, so a miss of 46° is at 128.7.
   expect tab.attribute(css("text", text: "45°"), "x") == "127.25"
   swapped = ".evening:first-of-type .swap"
-  expect tab.attribute(css(swapped), "transform") == "translate(128.7 -1)"
+  expect tab.attribute(css(swapped), "transform") == "translate(128.7 -2)"
   expect fill_of(tab, swapped) == paint(46) and tab.attribute(css(swapped), "d") == shape(:swap)
 }

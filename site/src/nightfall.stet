@@ -4,6 +4,7 @@ import ./building { Building, FloorNames }
 import ./facade
 import ./game
 import ./ledger { Ledger }
+import ./new_week { NewWeekButton }
 import ./progress { Progress }
 import ./scene { Light }
 import ./stage { Stage }
@@ -16,7 +17,7 @@ pub view Nightfall(played: Week, tomorrow: Evening) {
   live picks =
     List.filled_by(played.answers.size, room => Light { room, hue: played.answers[room].picked })
 
-  <Stage>
+  <Stage class="snug">
     view picture() {
       <Building
         panes={facade.lit_by(@picks)}
@@ -46,5 +47,6 @@ pub view Nightfall(played: Week, tomorrow: Evening) {
     </ol>
     <Ledger answers={played.answers}/>
     <button class="primary" autofocus on.click={game.begin()}>"On to {tomorrow.title}"</button>
+    <NewWeekButton/>
   </Stage>
 }

@@ -45,6 +45,7 @@ test "after Thursday the three shares show, and add up to 100" {
   saved = json.decode<Week>(tab.stored(:local, "week") else "")
   found = breakdown.of(saved.answers) else panic("there are 24 answers")
 
+  expect tab.is_visible("Where your 24 answers came from")
   expect tab.texts(css(".shares b")) == ["Slight blur", "Borrowed", "Pure guess"]
   shown = tab.texts(css(".shares strong")).filter_map(text => text.replace("%", "").to_int())
   expect shown == [found.percent.blur, found.percent.swap, found.percent.guess]
@@ -52,7 +53,7 @@ test "after Thursday the three shares show, and add up to 100" {
   expect tab.texts(css(".gloss"))[0] == "The right color, give or take {found.blur_degrees()}°"
   for i, cause in Cause.all {
     expect tab.texts(css(".range"))[i]
-      == "likely {found.range(cause).low}–{found.range(cause).high}"
+      == "likely {found.range(cause).low}–{found.range(cause).high}%"
     style = tab.attribute(css(".bar .cause-{cause.name}"), "style") else ""
     expect style.contains("width: {shown[i]}%")
   }

@@ -29,8 +29,13 @@ button.hub {
 button.hub:not(.primary, :disabled) { background: var(--trim); font-size: 1rem; font-weight: 600 }
 button.hub:disabled { background: none; box-shadow: none; color: var(--dim); opacity: 1 }
 
+@media (max-height: 520px) {
+  .controls { width: min(100%, 100svh - 10rem) }
+  .prompt { height: 4rem }
+}
+
 @media (orientation: portrait), (max-width: 560px) {
-  .controls { width: min(100%, 56svh - 8rem) }
+  .controls { width: min(100%, 56svh - 8.75rem) }
   .prompt { height: 4rem }
   .prompt p { margin-top: 0.15rem; font-size: 0.875rem }
 }

@@ -41,8 +41,11 @@
   background: #0a0d1cf5;
 }
 
-/* A panel whose height changes is held at the top, so that its controls stay where they are. */
-.tall .panel { align-self: start; gap: 0.9rem }
+.snug .panel { gap: 0.9rem; padding-block: 1.4rem }
+
+@media (max-height: 520px) {
+  .panel { gap: 0.5rem; margin-block: 0.5rem; padding: 0.75rem 1.25rem }
+}
 
 @media (orientation: portrait), (max-width: 560px) {
   .stage {
@@ -57,12 +60,12 @@
     padding-top: 0.5rem;
   }
 
-  .panel {
+  .panel, .snug .panel {
     gap: 0.9rem;
     align-self: start;
     width: min(100%, 32rem);
     margin: 0 auto;
-    padding: 0.5rem 1.25rem 1.5rem;
+    padding: 0.5rem 1.25rem;
     border: none;
     background: none;
   }

@@ -13,9 +13,10 @@ pub fn deal(crowd: Crowd) -> Scene {
 pub fn ask_about(dealt: Scene) -> Question {
   claim result.scene == dealt
 
-  // The die has a side for each light, and is thrown once.
+  // The die has a side for each light, is thrown once, and decides the question.
   claim before Random.below(sides) { sides == dealt.lights.size }
   claim Random.below.calls.size == 1
+  claim after Random.below(_) returned roll { result.target() == dealt.lights[roll] }
 
   dealt.ask(Random.below(dealt.lights.size))
 }

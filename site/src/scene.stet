@@ -90,3 +90,9 @@ pub proof fn every_light_has_one_side(scene: Scene, side: Size, roll: Size) {
   claim (scene.ask(roll).target().room == scene.lights[side].room) == (roll == side)
   claim scene.lights.has(scene.ask(roll).target())
 }
+
+// No two lit windows are too alike to tell apart, whichever way round the wheel they're compared.
+pub proof fn no_two_lights_look_alike(scene: Scene, a: Size, b: Size) {
+  require a < scene.lights.size and b < scene.lights.size and a != b
+  claim 30 <= (scene.lights[a].hue - scene.lights[b].hue).abs() <= 330
+}

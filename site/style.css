@@ -39,6 +39,8 @@ h1, h2, h3 {
 h2 { font-size: clamp(1.5rem, 3vw, 2.1rem) }
 h3 { font-size: 1.2rem }
 
+dialog { background: var(--wall) }
+
 .muted { color: var(--dim) }
 
 .eyebrow {

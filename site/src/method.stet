@@ -10,7 +10,7 @@ pub view Method() {
     </p>
     <p>
       "No one answer shows which it was, since a guess can be lucky. So the page waits for "
-      "{mixture.min_answers} answers, tries some two thousand mixes of the three, and favors those "
+      "{mixture.min_answers} answers, tries many mixes of the three, and favors those "
       "that explain your picks best. The “likely” ranges show how much doubt is left."
     </p>
     <p>

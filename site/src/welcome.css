@@ -9,7 +9,7 @@ ol {
 
 li::marker { color: var(--dim); font-family: var(--font-heading) }
 
-small { text-align: center }
+small { font-size: 0.8rem; text-align: center }
 
 @media (orientation: portrait), (max-width: 560px) {
   h1 { font-size: 1.85rem }

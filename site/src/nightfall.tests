@@ -14,6 +14,7 @@ fn finish_evening(played: Week) -> BrowserTab {
   tab.click("Carry on with {played.latest_evening().title}")
   tab.click("Look up")
   answer_glimpse(tab, error: 10)
+  expect tab.texts(css("[aria-current=step]")) == [played.latest_evening().short_title()]
   tab.click("Next")
   tab
 }

@@ -1,6 +1,6 @@
 import test_tabs { css }
 
-import ./helpers { mixed_picks, week_of }
+import ./helpers { Player, mixed_picks, week_of }
 import ./page_helpers { fill_of, number_in, open_with, paint, rotation_of }
 
 with test_tabs
@@ -41,4 +41,19 @@ test "the arrow keys go from room to room, and stop at the walls" {
   for key in ["left", "down", "up", "up", "right"] { tab.press(key) }
   expect tab.texts(css("h3")) == ["Wednesday, glimpse 2: sharp"]
   expect tab.is_focused(css("#door-13"))
+}
+
+test "a replay has the scene's own lights, and outlines the one that was asked about" {
+  played = Player { swaps: 0.2, guesses: 0.2, blur: 15.0 }.play(42, seed: 1)
+  tab = open_with(played)
+  for room in 30..36 {
+    question = played.answers[room].question
+    tab.click(css("#door-{room}"))
+    expect number_in(tab, ".small-building .outline", "data-room") == question.target().room
+    for light in question.scene.lights {
+      expect fill_of(tab, ".was-lit:nth-child({light.room + 1})") == paint(light.hue)
+      kind = if light == question.target() { ".target" } else { ".neighbor" }
+      expect fill_of(tab, "{kind}[transform='rotate({light.hue})']") == paint(light.hue)
+    }
+  }
 }

@@ -52,3 +52,11 @@ test "whatever is picked, each answer's chances add up to one" (picks: [Hue; 42]
     expect (chance.blur + chance.swap + chance.guess).is_near(1.0, 0.000001)
   }
 }
+
+test "24 answers are enough to get a player's shares to about ten points" {
+  player = Player { swaps: 0.2, guesses: 0.2, blur: 14.0 }
+  found = List.filled_by(40, seed => breakdown_of(player.play(24, seed).answers))
+  for (cause, truth) in [(Cause.blur, 60), (Cause.swap, 20), (Cause.guess, 20)] {
+    expect found.sum(each_week => (each_week.percent.of(cause) - truth).abs()) / 40 <= 10
+  }
+}

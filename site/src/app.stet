@@ -1,11 +1,17 @@
 import widgets/dialog
 import widgets/toasts
 
+import ./chance
 import ./ending { Ending }
 import ./game
 import ./nightfall { Nightfall }
 import ./play { Play }
+import ./scene
 import ./welcome { Welcome }
+
+// The page has no way to make a question but a glimpse's throw of the die.
+claim never uses scene.Scene.ask except [chance.ask_about]
+claim never uses chance.ask_about except [game.glimpse]
 
 // A week's answers are only ever erased once the player has agreed to it.
 claim before game.start_over() { dialog.confirm returned true }

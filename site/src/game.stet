@@ -49,6 +49,11 @@ pub fn begin() { @phase = :ready(was_interrupted: false) }
 pub action glimpse() {
   skip if running
 
+  // The die is thrown for the scene that was dealt, only once, and its question is the one put.
+  claim chance.deal.calls.size <= 1 and chance.ask_about.calls.size <= 1
+  claim before chance.ask_about(shown) { last chance.deal returned shown }
+  claim after chance.ask_about(_) returned question { @phase == :asking(question, pick: none) }
+
   tonight = @played.tonight() else return
   @phase = :looking_up
   await sleep(time_to_look_up)
@@ -65,6 +70,12 @@ pub action glimpse() {
 }
 
 pub fn choose(shade: Hue) {
+  // Trying a color never changes which window is asked about.
+  claim match old @phase {
+    :asking(question, _) => @phase == :asking(question, pick: shade)
+    else => @phase == old @phase
+  }
+
   if @phase is :asking(question, _) { @phase = :asking(question, pick: shade) }
 }
 

@@ -21,6 +21,10 @@ pub fn open_with(played: Week) -> BrowserTab {
   tab
 }
 
+pub fn saved_week(tab: BrowserTab) -> Week {
+  json.try_decode<Week>(tab.stored(:local, "week") else "") else panic("no week is saved")
+}
+
 pub fn number_in(tab: BrowserTab, selector: Str, attribute: Str) -> Int {
   tab.attribute(css(selector), attribute)?.to_int() else panic("{selector} has no {attribute}")
 }
@@ -46,6 +50,12 @@ pub fn lights_shown(tab: BrowserTab) -> List<Light> {
 }
 
 const paints = List.filled_by(360, shade => paint(shade))
+
+// Lights in a form that can be compared with those that were shown. A few hues share their paint
+// with the next, and so are read back a degree out.
+pub fn as_drawn(lights: [Light]) -> List<(Int, Text)> {
+  lights.map(light => (Int(light.room), paint(light.hue))).sorted()
+}
 
 // Sits through a glimpse that has just begun, and returns the lights that it showed.
 pub fn watch(tab: BrowserTab) -> List<Light> {

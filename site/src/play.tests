@@ -1,6 +1,8 @@
+import json
 import test_tabs { css, wait }
 
-import ./page_helpers { outlined_room, start_playing, watch }
+import ./helpers { Player }
+import ./page_helpers { as_drawn, open_with, outlined_room, saved_week, start_playing, watch }
 
 with test_tabs
 
@@ -25,6 +27,36 @@ test "the outlined window is one that was lit" {
   tab = start_playing()
   lights = watch(tab)
   expect lights.any(light => light.room == outlined_room(tab))
+}
+
+// The rooms are dealt in a random order, so a page that always asked about a scene's first light
+// would look fair. Only the saved answer shows which side of the die came up.
+test "every side of the die comes up, and its window is outlined in the scene that was lit" {
+  set_time_limit(120s)
+  evening = each(Evening.monday, :thursday, :sunday)
+  so_far = Player {}.play(Int(evening) * 6 + 1, seed: 1)
+  tab = open_with(so_far)
+  var sides = Set<Int>(), glimpses = 0
+  while sides.size < evening.crowd {
+    // A fair die takes this many throws less than once in ten million runs.
+    expect glimpses < 150
+    glimpses += 1
+
+    tab.click("Carry on with {evening.title}")
+    wait(1s)
+    tab.click("Look up")
+    (lights, room) = (watch(tab), outlined_room(tab))
+    tab.press("right")
+    tab.press("enter")
+
+    question = saved_week(tab).answers[so_far.answers.size].question
+    expect as_drawn(question.scene.lights) == as_drawn(lights)
+    expect question.target().room == room
+    sides.add(question.scene.lights.find(question.target()) else panic("the target is a light"))
+
+    // This takes the answer back, so that the evening never ends.
+    tab.store(:local, "week", json.encode(so_far))
+  }
 }
 
 test "a glimpse is thrown away if the tab is hidden during it" {

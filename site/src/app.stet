@@ -9,7 +9,8 @@ import ./play { Play }
 import ./scene
 import ./welcome { Welcome }
 
-// The page has no way to make a question but a glimpse's throw of the die.
+// Every scene is freshly dealt, and every question comes from a glimpse's throw of the die.
+claim never uses scene.deal except [chance.deal]
 claim never uses scene.Scene.ask except [chance.ask_about]
 claim never uses chance.ask_about except [game.glimpse]
 

@@ -1,7 +1,7 @@
 import test_tabs { BrowserTab, css, open_tab, wait }
 
 import ./helpers { Player }
-import ./page_helpers { answer_glimpse, open_with }
+import ./page_helpers { answer_glimpse, lights_shown, open_with }
 
 with test_tabs
 
@@ -9,10 +9,12 @@ test "the first screen acts out a glimpse" {
   tab = open_tab("/")
   expect tab.texts(css("h1")) == ["The Color of That Window"]
   expect tab.count(css(".window")) == 42 and tab.count(css(".light")) == 8
+  first = lights_shown(tab)
   wait(4.5s)
   expect tab.count(css(".light")) == 0 and tab.count(css(".outline")) == 1
   wait(2s)
   expect tab.count(css(".light")) == 8 and tab.count(css(".outline")) == 0
+  expect lights_shown(tab) != first
 }
 
 fn is_in_view(tab: BrowserTab, selector: Str, height: Int) -> Bool {

@@ -6,6 +6,14 @@ import ./scene { Crowd, Question, Scene }
 pub fn deal(crowd: Crowd) -> Scene {
   claim result.lights.size == crowd
 
+  // Each scene is dealt by a generator of its own, from a seed of 64 fresh random bits.
+  claim before random.new(seed) {
+    any Random.bytes(count) returned bytes { count == 8 and seed == bytes.load_le64(0) }
+  }
+
+  claim before scene.deal(_, rng) { last random.new returned rng }
+  claim scene.deal.calls.size == 1 and scene.deal returned result
+
   var rng = random.new(Random.bytes(8).load_le64(0))
   scene.deal(crowd, edit rng)
 }

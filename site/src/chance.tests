@@ -9,3 +9,13 @@ test "every lit window is asked about equally often" {
   expect times_asked.size == crowd
   for light in dealt.lights { expect 1800 < (times_asked.get(light.room) else 0) < 2200 }
 }
+
+test "no scene comes up twice, and every room and hue comes up" {
+  crowd: Crowd = each(2..=8)
+  scenes = List.filled_by(3000, _ => deal(crowd).lights)
+
+  // Two lights make 186 million scenes, so a much longer run would have a repeat by chance.
+  expect Set.of(scenes[..300]).size == 300
+  expect Set.of(scenes.flat_map(lights => lights.map(light => light.room))).size == 42
+  expect Set.of(scenes.flat_map(lights => lights.map(light => light.hue))).size == 360
+}

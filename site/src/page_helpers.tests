@@ -98,3 +98,10 @@ pub fn answer_glimpse(tab: BrowserTab, error: Int = 0) {
   tab.click("That's it")
   wait(1s)
 }
+
+// Answers with whatever color is near the top of the wheel. Unlike a pointer, it needs no Chromium.
+pub fn answer_by_keys(tab: BrowserTab) {
+  tab.press("right")
+  tab.press("enter")
+  wait(1s)
+}

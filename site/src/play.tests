@@ -2,7 +2,9 @@ import json
 import test_tabs { css, wait }
 
 import ./helpers { Player }
-import ./page_helpers { as_drawn, open_with, outlined_room, saved_week, start_playing, watch }
+import ./page_helpers {
+  answer_by_keys, as_drawn, open_with, outlined_room, saved_week, start_playing, watch,
+}
 
 with test_tabs
 
@@ -46,8 +48,7 @@ test "every side of the die comes up, and its window is outlined in the scene th
     wait(1s)
     tab.click("Look up")
     (lights, room) = (watch(tab), outlined_room(tab))
-    tab.press("right")
-    tab.press("enter")
+    answer_by_keys(tab)
 
     question = saved_week(tab).answers[so_far.answers.size].question
     expect as_drawn(question.scene.lights) == as_drawn(lights)
@@ -57,6 +58,32 @@ test "every side of the die comes up, and its window is outlined in the scene th
     // This takes the answer back, so that the evening never ends.
     tab.store(:local, "week", json.encode(so_far))
   }
+}
+
+test "each glimpse of an evening has its own rooms and its own colors" {
+  tab = open_with(Player {}.play(36, seed: 1))
+  tab.click("Carry on with Sunday")
+  tab.click("Look up")
+  var rooms = Set<List<Int>>(), hues = Set<List<Int>>()
+  for _ in 0..6 {
+    lights = watch(tab)
+    rooms.add(lights.map(light => light.room))
+    hues.add(lights.map(light => Int(light.hue)).sorted())
+    answer_by_keys(tab)
+    tab.click("Next")
+  }
+
+  expect rooms.size == 6 and hues.size == 6
+}
+
+test "a reload doesn't bring back the scene that was just seen" {
+  tab = start_playing()
+  first = watch(tab)
+  tab.reload()
+  tab.click("Begin on Monday")
+  tab.click("Look up")
+  second = watch(tab)
+  expect second.size == 2 and second != first
 }
 
 test "a glimpse is thrown away if the tab is hidden during it" {

@@ -24,6 +24,35 @@ test "no room and no part of the wheel is favored" {
   expect by_sector.all(count => 3350 < count < 3650)
 }
 
+// The plain way to be fair: give each window any hue at all, and start again if two are too close.
+fn hues_by_trial(crowd: Int, edit rng: Rng) -> List<Int> {
+  loop {
+    var hues = List<Int>()
+    while hues.size < crowd {
+      next = rng.below(360)
+      if not hues.all(other => 30 <= (next - other).abs() <= 330) { break }
+      hues.push(next)
+    }
+
+    if hues.size == crowd { return hues }
+  }
+}
+
+// Colors that were evenly spaced, or ran in order up the building, could be worked out from one.
+test "one window's color says no more about the next one's than their distance makes it" {
+  crowd: Crowd = each(2, 4, 6)
+  var rng = random.new(1), dealt = [0; 12], fair = [0; 12]
+  for _ in 0..6000 {
+    lights = deal(crowd, edit rng).lights.sorted_by(light => light.room)
+    dealt[(lights[1].hue - lights[0].hue).floor_mod(360) / 30] += 1
+    hues = hues_by_trial(crowd, edit rng)
+    fair[(hues[1] - hues[0]).floor_mod(360) / 30] += 1
+  }
+
+  // Each count is about 600, so this is four standard deviations.
+  for sector in 0..12 { expect (dealt[sector] - fair[sector]).abs() < 130 }
+}
+
 test "a question's neighbors are all the lights but its target" (crowd: Crowd, seed: u32) {
   var rng = random.new(seed)
   scene = deal(crowd, edit rng)

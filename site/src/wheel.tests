@@ -1,10 +1,12 @@
+import json
 import test_tabs { BrowserTab, css, wait }
 
 import ./page_helpers {
-  fill_of, lights_shown, outlined_room, paint, pick_hue, point_at_hue, rotation_of, start_playing,
-  watch,
+  answer_by_keys, fill_of, lights_shown, outlined_room, paint, pick_hue, point_at_hue, rotation_of,
+  start_playing, watch,
 }
 import ./scene { Light }
+import ./week { Week }
 
 with test_tabs
 
@@ -74,6 +76,27 @@ test "the wheel has no colors during a glimpse, and is turned for the next quest
   expect tab.count(css(".ring")) == 0
   _ = watch(tab)
   expect rotation_of(tab, ".ring") != first_turn and tab.count(css(".knob")) == 0
+}
+
+test "the wheel is turned every way, and stays put while the answer is shown" {
+  set_time_limit(120s)
+  tab = at_a_question()
+  var quarters = Set<Int>(), questions = 0
+  while quarters.size < 4 {
+    expect questions < 70
+    questions += 1
+
+    turn = rotation_of(tab, ".ring")
+    quarters.add(turn / 90)
+    answer_by_keys(tab)
+    expect tab.is_visible("Next") and rotation_of(tab, ".ring") == turn
+
+    tab.store(:local, "week", json.encode(Week()))
+    tab.click("Begin on Monday")
+    wait(1s)
+    tab.click("Look up")
+    _ = watch(tab)
+  }
 }
 
 test "a double click or a held Enter gives one answer, and doesn't skip past it" {

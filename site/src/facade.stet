@@ -1,6 +1,6 @@
 // Where things are in the drawing of the building, and what each window shows.
 import ./hue { Hue }
-import ./scene { Light, Room }
+import ./scene { Light, Room, Scene }
 
 pub const width = 600
 pub const height = 610
@@ -31,7 +31,29 @@ pub fn address(room: Room) -> Text { "floor {floor_of(room) + 1}, window {column
 
 // A pane for every room, all dark but for these lights.
 pub fn lit_by(lights: [Light]) -> List<Pane> {
+  claim result.size == 42
+  claim every room: Room {
+    match result[room] {
+      :lit(shade) => lights.has(Light { room, hue: shade })
+      :dark => not lights.any(light => light.room == room)
+      else => false
+    }
+  }
+
   var panes = List.filled(scene.room_count, Pane.dark)
   for light in lights { panes[light.room] = :lit(light.hue) }
   panes
+}
+
+// No light of a scene is lost or recolored on the way to its window.
+pub proof fn a_scene_lights_its_own_windows(dealt: Scene) {
+  claim every light in dealt.lights { lit_by(dealt.lights)[light.room] == :lit(light.hue) }
+}
+
+// No window is hidden behind another, or outside the picture.
+pub proof fn every_window_has_its_own_place(room: Room, other: Room) {
+  claim 0 <= left_of(room) <= width - pane_width and 0 <= top_of(room) <= height - pane_height
+  claim room == other
+    or (left_of(room) - left_of(other)).abs() > pane_width
+    or (top_of(room) - top_of(other)).abs() > pane_height
 }

@@ -1,11 +1,15 @@
 import widgets/dialog
 import widgets/toasts
 
+import ./breakdown
+import ./causes
 import ./chance
 import ./ending { Ending }
 import ./game
+import ./mixture
 import ./nightfall { Nightfall }
 import ./play { Play }
+import ./portrait
 import ./scene
 import ./welcome { Welcome }
 
@@ -13,6 +17,10 @@ import ./welcome { Welcome }
 claim never uses scene.deal except [chance.deal]
 claim never uses scene.Scene.ask except [chance.ask_about]
 claim never uses chance.ask_about except [game.glimpse]
+
+// Shares are only worked out by the two functions that wait for enough answers.
+claim never uses mixture.fit except [breakdown.of]
+claim never uses causes.apportion except [breakdown.of, portrait.of]
 
 // A week's answers are only ever erased once the player has agreed to it.
 claim before game.start_over() { dialog.confirm returned true }

@@ -32,6 +32,13 @@ pub fn apportion(whole: Int, weights: ByCause<Int>) -> ByCause<Int> {
 
   claim every cause: Cause { 0 <= result.of(cause) <= whole }
 
+  // Rounding never puts a lesser cause ahead of a greater one.
+  claim every a: Cause {
+    every b: Cause {
+      if weights.of(a) > weights.of(b) { result.of(a) >= result.of(b) }
+    }
+  }
+
   sum = weights.blur + weights.swap + weights.guess
   (blur, blur_lost) = divide(whole * weights.blur, sum)
   (swap, swap_lost) = divide(whole * weights.swap, sum)

@@ -44,6 +44,13 @@ test "the building has the rooms that its words and shares say" {
   expect tab.count(css("[data-room='38'] .fog, [data-room='40'] .fog")) == 2
 }
 
+test "a player who never had the right color isn't told how blurred it was" {
+  tab = open_with(week_of(42, picks: [45]))
+  expect tab.texts(css(".shares strong")) == ["0%", "100%", "0%"]
+  expect tab.texts(css(".gloss"))[0] == "The right color, a little off"
+  expect tab.texts(css(".tally span")) == ["0 sharp", "42 swapped", "0 blank"]
+}
+
 test "the building can be lit as it really was, and back again" {
   played = Player { swaps: 0.2, guesses: 0.2, blur: 15.0 }.play(42, seed: 1)
   tab = open_with(played)

@@ -1,10 +1,12 @@
-import json
-import test_tabs { BrowserTab, css }
+import test_tabs { BrowserTab, css, wait }
 
 import ./breakdown
 import ./causes { Cause }
 import ./helpers { Player, week_of }
-import ./page_helpers { answer_glimpse, fill_of, lights_shown, open_with, paint }
+import ./page_helpers {
+  answer_by_keys, answer_glimpse, fill_of, lights_shown, number_in, open_with, paint, saved_week,
+  start_playing, watch,
+}
 
 with test_tabs
 
@@ -41,12 +43,40 @@ test "there's no breakdown after Wednesday" {
   expect tab.count(css(".shares, .bar")) == 0 and not tab.screen().contains("%")
 }
 
-test "after Thursday the three shares show, and add up to 100" {
-  tab = finish_evening(Player { swaps: 0.3, guesses: 0.2, blur: 12.0 }.play(23, seed: 3))
-  saved = json.decode<Week>(tab.stored(:local, "week") else "")
-  found = breakdown.of(saved.answers) else panic("there are 24 answers")
+// Neither a percentage nor the name of a cause.
+fn has_no_breakdown(tab: BrowserTab) -> Bool {
+  words = tab.screen().lower_ascii()
+  not words.contains("%") and not Cause.all.any(cause => words.contains(cause.title.lower_ascii()))
+}
 
-  expect tab.is_visible("Where your 24 answers came from")
+test "no screen has a breakdown until the 24th answer is in" {
+  set_time_limit(120s)
+  tab = start_playing()
+  for count in 1..=24 {
+    expect has_no_breakdown(tab)
+    _ = watch(tab)
+    expect has_no_breakdown(tab)
+    answer_by_keys(tab)
+    if count < 24 { expect has_no_breakdown(tab) }
+    tab.click("Next")
+    if count == 24 or count % 6 != 0 { continue }
+
+    expect has_no_breakdown(tab) and number_in(tab, "progress", "value") == count
+    expect tab.has_text(css(".ledger"), "sorted after {24 - count} more answers.")
+    tab.click(css("button.primary"))
+    wait(1s)
+    tab.click("Look up")
+  }
+
+  expect not has_no_breakdown(tab)
+}
+
+test "from Thursday on the three shares show, are of every answer so far, and add up to 100" {
+  count = each(24, 30, 36)
+  tab = finish_evening(Player { swaps: 0.3, guesses: 0.2, blur: 12.0 }.play(count - 1, seed: 3))
+  found = breakdown.of(saved_week(tab).answers) else panic("there are enough answers")
+
+  expect tab.is_visible("Where your {count} answers came from")
   expect tab.texts(css(".shares b")) == ["Slight blur", "Borrowed", "Pure guess"]
   shown = tab.texts(css(".shares strong")).filter_map(text => text.replace("%", "").to_int())
   expect shown == [found.percent.blur, found.percent.swap, found.percent.guess]

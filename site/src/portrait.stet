@@ -7,10 +7,18 @@ import ./facade { Pane }
 // An answer, the cause that the picture puts it down to, and each cause's chance in percent.
 pub data Keepsake { answer: Answer, fate: Cause, chances: ByCause<Int> }
 
-pub data Portrait { breakdown: Breakdown, rooms: List<Keepsake> }
+pub type Portrait { pub readonly breakdown: Breakdown, pub readonly rooms: List<Keepsake> }
+  claim @rooms.size == @breakdown.fit.chances.size
+  claim every room in @rooms { causes.total(room.chances) == 100 }
+  // Each cause has its share of the rooms, to within less than one room.
+  claim every cause: Cause {
+    drawn = @rooms.count(room => room.fate == cause)
+    (drawn * 100 - @rooms.size * @breakdown.percent.of(cause)).abs() < 100
+  }
 
 pub fn of(answers: [Answer]) -> Portrait? {
   claim (result is none) == (answers.size < 24)
+  claim if result is some(kept) { kept.rooms.map(room => room.answer) == answers }
 
   found = try breakdown.of(answers)
   fates = choose_fates(found)

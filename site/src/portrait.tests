@@ -28,6 +28,20 @@ test "the rooms follow the shares, and the sharp ones are the likeliest to be sh
   }
 }
 
+test "of the rooms that aren't sharp, the swapped ones are the likeliest to be swapped" (
+  seed: u16,
+) {
+  portrait = portrait_of(Player { swaps: 0.3, guesses: 0.3, blur: 15.0 }.play(42, seed).answers)
+  chances = portrait.breakdown.fit.chances
+  for i, swapped in portrait.rooms {
+    for j, blank in portrait.rooms {
+      if swapped.fate == :swap and blank.fate == :guess {
+        expect chances[i].swap >= chances[j].swap
+      }
+    }
+  }
+}
+
 test "a room is a close call if another cause is likelier than its own" {
   chances = ByCause { blur: 10, swap: 40, guess: 50 }
   answer = answer_to([0, 180], picked: 170)

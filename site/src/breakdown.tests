@@ -38,7 +38,7 @@ test "simulated players get back their own habits" {
     (Cause.guess, guesses),
   ] {
     expect (weeks.sum(week => week.percent.of(cause)) / 40 - truth).abs() <= 8
-    expect weeks.sum(week => (week.percent.of(cause) - truth).abs()) / 40 <= 10
+    expect weeks.sum(week => (week.percent.of(cause) - truth).abs()) <= 40 * 10
     expect weeks.count(week => week.range(cause).low <= truth <= week.range(cause).high) >= 34
   }
 
@@ -57,6 +57,11 @@ test "24 answers are enough to get a player's shares to about ten points" {
   player = Player { swaps: 0.2, guesses: 0.2, blur: 14.0 }
   found = List.filled_by(40, seed => breakdown_of(player.play(24, seed).answers))
   for (cause, truth) in [(Cause.blur, 60), (Cause.swap, 20), (Cause.guess, 20)] {
-    expect found.sum(each_week => (each_week.percent.of(cause) - truth).abs()) / 40 <= 10
+    expect found.sum(each_week => (each_week.percent.of(cause) - truth).abs()) <= 40 * 10
   }
+}
+
+test "someone who only guesses gets about 80% guessing" {
+  weeks = List.filled_by(40, seed => breakdown_of(Player { guesses: 1.0 }.play(42, seed).answers))
+  expect 40 * 75 <= weeks.sum(week => week.percent.guess) <= 40 * 85
 }

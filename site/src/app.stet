@@ -24,6 +24,10 @@ claim never uses causes.apportion except [breakdown.of, portrait.of]
 
 // A week's answers are only ever erased once the player has agreed to it.
 claim before game.start_over() { dialog.confirm returned true }
+claim never uses Storage.set except [game.start_over, game.save]
+
+// Nothing is sent anywhere.
+claim never uses network
 
 view Page() {
   // Holding Enter down would otherwise press each button as it appeared.

@@ -82,7 +82,14 @@ pub fn choose(shade: Hue) {
 pub fn confirm() {
   :asking(question, some(picked)) = @phase else return
   given = Answer { question, picked }
-  if @saved.change(it => it.record(given)) { @phase = :revealed(given) } else { leave() }
+  if save(given) { @phase = :revealed(given) } else { leave() }
+}
+
+fn save(given: Answer) -> Bool {
+  // What's saved is the question that's being put, with the color that was picked.
+  proved require @phase == :asking(given.question, pick: given.picked)
+
+  @saved.change(it => it.record(given))
 }
 
 pub fn move_on() {

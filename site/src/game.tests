@@ -2,7 +2,9 @@ import json
 import test_tabs { BrowserTab, css, open_blank_tab, open_tab, wait }
 
 import ./helpers { Player }
-import ./page_helpers { answer_glimpse, open_with, pick_hue, start_playing, watch }
+import ./page_helpers {
+  answer_by_keys, answer_glimpse, open_with, pick_hue, saved_week, start_playing, watch,
+}
 
 with test_tabs
 
@@ -74,4 +76,62 @@ test "an answer isn't added to an evening that another tab has reached unheard" 
   tab.click("That's it")
   tab.click("Carry on with Tuesday")
   expect answer_count(tab) == 6
+}
+
+type Stop = looking_up | lit | dark | asking | revealed | nightfall
+
+// Plays Tuesday's last glimpse as far as `stop`.
+fn play_until(stop: Stop) -> BrowserTab {
+  tab = open_with(Player {}.play(11, seed: 1))
+  tab.click("Carry on with Tuesday")
+  tab.click("Look up")
+  wait(match stop {
+    :looking_up => 100ms
+    :lit => 1s
+    :dark => 2.5s
+    else => 4s
+  })
+
+  if stop is :revealed | :nightfall { answer_by_keys(tab) }
+  if stop == :nightfall { tab.click("Next") }
+  tab
+}
+
+test "when another tab starts a new week, nothing of the old one comes back" {
+  tab = play_until(Stop.all[each(0..6)])
+  other = open_tab("/")
+  other.click("Start a new week")
+  other.click("Erase and start")
+  wait(5s)
+  expect tab.is_visible("Begin on Monday") and saved_week(tab).answers.is_empty()
+
+  tab.click("Begin on Monday")
+  wait(1s)
+  tab.click("Look up")
+  expect watch(tab).size == 2
+  answer_by_keys(tab)
+  expect saved_week(other).answers.size == 1
+}
+
+test "an answer is added after those that another tab has given unheard" {
+  tab = start_playing()
+  _ = watch(tab)
+  theirs = Player {}.play(3, seed: 1)
+  tab.store(:local, "week", json.encode(theirs), is_heard: false)
+  answer_by_keys(tab)
+  answers = saved_week(tab).answers
+  expect answers.size == 4 and answers[..3] == theirs.answers
+}
+
+test "Cancel or Escape keeps the saved week, and a yes erases it" {
+  so_far = Player {}.play(each(14, 42), seed: 1)
+  tab = open_with(so_far)
+  tab.click("Start a new week")
+  if each(true, false) { tab.click("Cancel") } else { tab.press("escape") }
+  wait(1s)
+  expect saved_week(tab) == so_far
+
+  tab.click("Start a new week")
+  tab.click("Erase and start")
+  expect saved_week(tab).answers.is_empty()
 }

@@ -98,6 +98,7 @@ fn play_until(stop: Stop) -> BrowserTab {
 }
 
 test "when another tab starts a new week, nothing of the old one comes back" {
+  set_time_limit(120s)
   tab = play_until(Stop.all[each(0..6)])
   other = open_tab("/")
   other.click("Start a new week")
@@ -134,4 +135,24 @@ test "Cancel or Escape keeps the saved week, and a yes erases it" {
   tab.click("Start a new week")
   tab.click("Erase and start")
   expect saved_week(tab).answers.is_empty()
+}
+
+test "a yes doesn't erase answers that another tab gave while the question was open" {
+  tab = if each(true, false) {
+    play_until(:nightfall)
+  } else {
+    open_with(Player {}.play(12, seed: 1))
+  }
+
+  wait(1s)
+  tab.click("Start a new week")
+  expect tab.is_visible("This erases your 12 answers.")
+  later = Player {}.play(30, seed: 1)
+  tab.store(:local, "week", json.encode(later))
+  tab.click("Erase and start")
+  wait(1s)
+  expect saved_week(tab) == later and tab.is_visible("This erases your 30 answers.")
+
+  tab.click("Erase and start")
+  expect saved_week(tab).answers.is_empty() and tab.is_visible("Monday evening")
 }

@@ -13,7 +13,11 @@ pub fn Answer.truth(self) -> Hue { @question.target().hue }
 // How far round the wheel the pick landed from the truth, where clockwise is positive.
 pub fn Answer.error(self) -> Int { hue.offset(@truth(), @picked) }
 
-pub fn Answer.miss(self) -> Int { hue.distance(@truth(), @picked) }
+pub fn Answer.miss(self) -> Int {
+  claim result == hue.offset(@question.target().hue, @picked).abs()
+
+  hue.distance(@truth(), @picked)
+}
 
 // Of the other lit windows, the one whose color is most like the pick.
 pub fn Answer.nearest_neighbor(self) -> Light {
@@ -28,9 +32,26 @@ pub fn Answer.nearest_neighbor(self) -> Light {
 
 // The neighbor that the pick resembles more than it does the window that was asked about, if any.
 pub fn Answer.lookalike(self) -> Light? {
+  claim if result is some(other) {
+    @question.neighbors().has(other) and is_mistaken_for(self, other)
+  }
+
+  claim if result is none {
+    not @question.neighbors().any(other => is_mistaken_for(self, other))
+  }
+
+  // A pick that's within 15° of the truth is never put down to another window.
+  claim if @miss() <= 15 { result is none }
+  claim never panics
+
   neighbor = @nearest_neighbor()
   gap = hue.distance(neighbor.hue, @picked)
   if gap < @miss() and gap <= scene.min_distance / 2 { neighbor } else { none }
+}
+
+spec fn is_mistaken_for(given: Answer, other: Light) -> Bool {
+  gap = hue.distance(other.hue, given.picked)
+  gap <= 15 and gap < hue.distance(given.question.target().hue, given.picked)
 }
 
 // In whole degrees, to the nearest.

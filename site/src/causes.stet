@@ -16,6 +16,12 @@ pub fn ByCause.of(self, cause: Cause) -> read T {
   }
 }
 
+// The claims about every cause go through `of`, so this makes sure that they reach all three.
+pub proof fn each_cause_has_its_own_part(parts: ByCause<Int>) {
+  claim (parts.of(:blur), parts.of(:swap), parts.of(:guess))
+    == (parts.blur, parts.swap, parts.guess)
+}
+
 pub spec fn total(counts: ByCause<Int>) -> Int { counts.blur + counts.swap + counts.guess }
 
 // Shares out `whole` in proportion to the weights. Rounding each part by itself could give 99 or

@@ -20,6 +20,7 @@ pub fn deal(crowd: Crowd) -> Scene {
 
 pub fn ask_about(dealt: Scene) -> Question {
   claim result.scene == dealt
+  claim never panics
 
   // The die has a side for each light, is thrown once, and decides the question.
   claim before Random.below(sides) { sides == dealt.lights.size }

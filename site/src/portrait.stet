@@ -38,6 +38,7 @@ pub fn Portrait.count(self, cause: Cause) -> Int { @rooms.count(room => room.fat
 // takes those that suit it best.
 fn choose_fates(found: Breakdown) -> List<Cause> {
   claim result.size == found.fit.chances.size
+  claim never panics
 
   // Each cause has its share of the rooms, to within less than one room.
   claim every cause: Cause {
@@ -69,7 +70,9 @@ spec fn has_counts(fates: [Cause], blur: Int, swap: Int) -> Bool {
 }
 
 fn best_blank_for(cause: Cause, fates: [Cause], chances: [ByCause<F64>]) -> Int {
+  proved require chances.size == fates.size and fates.count(fate => fate == :guess) > 0
   claim 0 <= result < fates.size and fates[result] == :guess
+  claim never panics
 
   blanks = List.filled_by(fates.size, i => i).filter(i => fates[i] == :guess)
   blanks.max_by(i => chances[i].of(cause)) else panic("the quotas add up to the number of rooms")

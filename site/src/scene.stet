@@ -35,6 +35,7 @@ fn are_distinct(a: Light, b: Light) -> Bool {
 
 pub fn deal(crowd: Crowd, edit rng: Rng) -> Scene {
   claim result.lights.size == crowd
+  claim never panics
 
   rooms = rng.sample(List<Room>.filled_by(room_count, room => room), crowd)
   hues = choose_hues(crowd, edit rng)
@@ -77,6 +78,8 @@ pub fn Question.target(self) -> Light { @scene.lights[@asked] }
 // The other lit windows.
 pub fn Question.neighbors(self) -> List<Light> {
   claim result.size == @scene.lights.size - 1
+  claim every light in @scene.lights { result.has(light) == (light.room != @target().room) }
+  claim every light in result { @scene.lights.has(light) }
 
   var others = @scene.lights
   _ = others.remove(@asked)

@@ -44,6 +44,11 @@ pub fn Week.is_over(self) -> Bool { @answers.size == glimpse_count }
 
 // The evening of the next glimpse, which is none once the week is over.
 pub fn Week.tonight(self) -> Evening? {
+  claim (result is none) == (@answers.size == 42)
+
+  // So an answer about a scene that's dealt for tonight will be taken.
+  claim if result is some(evening) { evening.crowd == 2 + @answers.size / 6 }
+
   if @is_over() { none } else { evening_of(@answers.size) }
 }
 
@@ -62,8 +67,14 @@ pub fn Week.record(edit self, answer: Answer) -> Bool {
   spec crowd = answer.question.scene.lights.size
   claim result == (old @answers.size < 42 and crowd == 2 + old @answers.size / 6)
   claim @answers == if result { old @answers + [answer] } else { old @answers }
+  claim never panics
 
   if not fits(answer, @answers.size) { return false }
   @answers.push(answer)
   true
+}
+
+// In any week, even one that's read from storage, one more resident comes home every six answers.
+pub proof fn the_crowd_grows_each_evening(week: Week) {
+  claim every i, given in week.answers { given.question.scene.lights.size == 2 + i / 6 }
 }

@@ -27,6 +27,7 @@ test "a saved week goes on with its own evening and crowd" {
   expect tab.count(css("[aria-current=step] .done")) == 2 and answer_count(tab) == 14
   expect tab.has_text(css(".prompt"), "4 residents are home.")
   tab.click("Look up")
+  expect tab.is_visible("Hold on to all 4 colors.")
   expect watch(tab).size == 4
 }
 

@@ -157,3 +157,13 @@ test "a yes doesn't erase answers that another tab gave while the question was o
   tab.click("Erase and start")
   expect saved_week(tab).answers.is_empty() and tab.is_visible("Monday evening")
 }
+
+test "a yes doesn't erase answers that another tab gave unheard" {
+  tab = open_with(Player {}.play(12, seed: 1))
+  tab.click("Start a new week")
+  later = Player {}.play(30, seed: 1)
+  tab.store(:local, "week", json.encode(later), is_heard: false)
+  tab.click("Erase and start")
+  wait(1s)
+  expect saved_week(tab).answers.size == 30 and tab.is_visible("This erases your 30 answers.")
+}

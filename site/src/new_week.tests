@@ -1,0 +1,52 @@
+import json
+import test_tabs { wait }
+
+import ./helpers { week_of }
+import ./page_helpers { open_with, saved_week }
+
+with test_tabs
+
+type Answers = Int where 2 <= it <= 42
+
+// Another tab's week may have as many answers as this one's, and still be a different week.
+type Move = yes | no | other_tab_saves(answers: Answers, is_same_week: Bool, is_heard: Bool)
+
+test "a yes erases just the week that its question counted, whatever another tab does" (
+  first: Answers,
+  moves: [Move; 5],
+) {
+  set_time_limit(120s)
+  var saved = week_of(first, picks: [0])
+  var counted = copy saved, known = copy saved
+  tab = open_with(saved)
+  tab.click("Start a new week")
+  for move in moves {
+    wait(1s)
+    expect saved_week(tab) == saved
+    expect tab.is_visible("This erases your {counted.answers.size} answers.")
+    match move {
+      :other_tab_saves(answers, is_same_week, is_heard) => {
+        saved = week_of(answers, picks: [if is_same_week { 0 } else { 90 }])
+        tab.store(:local, "week", json.encode(saved), is_heard: is_heard)
+        if is_heard { known = saved }
+      }
+      :no => {
+        tab.click("Cancel")
+        wait(1s)
+        tab.click("Start a new week")
+        counted = known
+      }
+      :yes => {
+        tab.click("Erase and start")
+        if counted == saved {
+          expect saved_week(tab).answers.is_empty() and tab.is_visible("Monday evening")
+          return
+        }
+
+        (counted, known) = (saved, saved)
+      }
+    }
+  }
+
+  expect saved_week(tab) == saved
+}

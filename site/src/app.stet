@@ -7,6 +7,7 @@ import ./chance
 import ./ending { Ending }
 import ./game
 import ./mixture
+import ./new_week
 import ./nightfall { Nightfall }
 import ./play { Play }
 import ./portrait
@@ -22,8 +23,9 @@ claim never uses chance.ask_about except [game.glimpse]
 claim never uses mixture.fit except [breakdown.of]
 claim never uses causes.apportion except [breakdown.of, portrait.of]
 
-// A week's answers are only ever erased once the player has agreed to it.
-claim before game.start_over() { dialog.confirm returned true }
+// A week's answers are only ever erased once the player has agreed to erase that very week.
+claim before game.start_over(_) { dialog.confirm returned true }
+claim before game.start_over(agreed) { new_week.agrees_to_erase(counted: agreed) returned true }
 claim never uses Storage.set except [game.start_over, game.save]
 
 // Nothing is sent anywhere.

@@ -96,10 +96,12 @@ pub fn move_on() {
   if @played.is_between_evenings() { @phase = :nightfall } else { glimpse() }
 }
 
-pub fn start_over() {
+// Returns false, and erases nothing, if what's saved is no longer the week that was agreed to.
+pub fn start_over(agreed: Week) -> Bool {
+  if not @saved.change(it => it.erase(agreed)) { return false }
   glimpse.stop()
-  @saved.set(Week())
   begin()
+  true
 }
 
 // Goes back to the first screen. Once another tab has played on, this one's scene is out of date.

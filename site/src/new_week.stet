@@ -1,6 +1,7 @@
 import widgets/dialog
 
 import ./game
+import ./week { Week }
 
 pub view NewWeekButton() {
   // Another tab may play on while the dialog is open. A yes is only to the answers that it counted,
@@ -10,20 +11,17 @@ pub view NewWeekButton() {
 
     loop {
       counted = game.played
-      detail = "This erases your {counted.answers.size.with_noun("answer", "answers")}."
-      is_agreed = await dialog.confirm(
-        "Start a new week?",
-        detail,
-        accept: "Erase and start",
-        is_destructive: true,
-      )
-
-      if not is_agreed { return }
-      if game.played == counted { break }
+      if not await agrees_to_erase(counted) { return }
+      if game.start_over(counted) { return }
     }
-
-    game.start_over()
   }
 
   <button class="ghost" on.click={ask()}>"Start a new week"</button>
+}
+
+pub fn agrees_to_erase(counted: Week) -> Bool {
+  claim if result { dialog.confirm returned true }
+
+  detail = "This erases your {counted.answers.size.with_noun("answer", "answers")}."
+  await dialog.confirm("Start a new week?", detail, accept: "Erase and start", is_destructive: true)
 }

@@ -2,7 +2,7 @@ import json
 import test_tabs { wait }
 
 import ./helpers { week_of }
-import ./page_helpers { open_with, saved_week }
+import ./page_helpers { answer_by_keys, open_with, saved_week, watch }
 
 with test_tabs
 
@@ -49,4 +49,21 @@ test "a yes erases just the week that its question counted, whatever another tab
   }
 
   expect saved_week(tab) == saved
+}
+
+test "one yes is enough, even if the last answer couldn't be saved or the save is damaged" {
+  tab = open_with(week_of(11, picks: [0]))
+  is_full = each(true, false)
+  tab.set_storage_full(is_full)
+  tab.click("Carry on with Tuesday")
+  tab.click("Look up")
+  _ = watch(tab)
+  answer_by_keys(tab)
+  tab.click("Next")
+  if not is_full { tab.store(:local, "week", "damaged") }
+
+  tab.click("Start a new week")
+  expect tab.is_visible("This erases your 12 answers.")
+  tab.click("Erase and start")
+  expect tab.is_visible("Monday evening")
 }

@@ -74,6 +74,16 @@ pub fn Week.record(edit self, answer: Answer) -> Bool {
   true
 }
 
+// Returns false if this isn't the week that the player agreed to, as when another tab has played on.
+pub fn Week.erase(edit self, agreed: Week) -> Bool {
+  claim result == (old @answers == agreed.answers)
+  claim if result { @answers.is_empty() } else { @answers == old @answers }
+
+  if @answers != agreed.answers { return false }
+  @answers.clear()
+  true
+}
+
 // In any week, even one that's read from storage, one more resident comes home every six answers.
 pub proof fn the_crowd_grows_each_evening(week: Week) {
   claim every i, given in week.answers { given.question.scene.lights.size == 2 + i / 6 }

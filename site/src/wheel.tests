@@ -113,3 +113,13 @@ test "a double click or a held Enter gives one answer, and doesn't skip past it"
 
   expect tab.is_visible("Next") and tab.count(css(".pips .done")) == 1
 }
+
+test "a held Space gives one answer, and doesn't skip past it" {
+  tab = at_a_question()
+  pick_hue(tab, 0)
+  tab.key_down("space")
+  wait(1s)
+  tab.key_repeat("space")
+  tab.key_up("space")
+  expect tab.is_visible("Next") and tab.count(css(".pips .done")) == 1
+}

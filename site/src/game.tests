@@ -167,3 +167,38 @@ test "a yes doesn't erase answers that another tab gave unheard" {
   wait(1s)
   expect saved_week(tab).answers.size == 30 and tab.is_visible("This erases your 30 answers.")
 }
+
+// Holds a key for longer than a glimpse. If that reaches a question, a color is tried meanwhile.
+fn hold(tab: BrowserTab, key: Str) {
+  tab.key_down(key)
+  for _ in 0..5 {
+    wait(1s)
+    if tab.count(css(".picker")) == 1 { pick_hue(tab, 0) }
+    tab.key_repeat(key)
+  }
+
+  tab.key_up(key)
+}
+
+test "however long Enter or Space is held, it takes the game just one step on" {
+  set_time_limit(120s)
+  key = each("enter", "space")
+  steps = [
+    ("Carry on with Tuesday", 10),
+    ("Look up", 10),
+    ("That's it", 10),
+    ("Next", 11),
+    ("That's it", 11),
+    ("Next", 12),
+    ("On to Wednesday", 12),
+    ("Look up", 12),
+  ]
+
+  tab = open_with(Player {}.play(10, seed: 1))
+  for i, (button, answers) in steps {
+    if i > 0 { hold(tab, key) }
+    wait(4s)
+    if tab.count(css(".picker")) == 1 { pick_hue(tab, 0) }
+    expect tab.is_visible(button) and saved_week(tab).answers.size == answers
+  }
+}

@@ -32,8 +32,8 @@ claim never uses Storage.set except [game.start_over, game.save]
 claim never uses network
 
 view Page() {
-  // Holding Enter down would otherwise press each button as it appeared.
-  <main on.keydown={if event.repeat and event.key == "Enter" { event.prevent_default() }}>
+  // Holding Enter or Space down would otherwise press each button as it appeared.
+  <main on.keydown={if event.repeat and event.key is "Enter" | " " { event.prevent_default() }}>
     if game.ending is some(kept) {
       <Ending kept={kept}/>
     } else {

@@ -74,7 +74,8 @@ pub fn Week.record(edit self, answer: Answer) -> Bool {
   true
 }
 
-// Returns false if this isn't the week that the player agreed to, as when another tab has played on.
+// Returns false if this isn't the week that the player agreed to, as when another tab has played
+// on.
 pub fn Week.erase(edit self, agreed: Week) -> Bool {
   claim result == (old @answers == agreed.answers)
   claim if result { @answers.is_empty() } else { @answers == old @answers }

@@ -59,7 +59,7 @@ pub view Picker(turn: Hue, pick: Hue?, on.pick: Hue, on.confirm) {
     match event.key {
       "ArrowRight" | "ArrowUp" => on.pick(hue.turn(from, step))
       "ArrowLeft" | "ArrowDown" => on.pick(hue.turn(from, -step))
-      "Enter" | " " => on.confirm()
+      "Enter" | " " => if not event.repeat { on.confirm() }
       else => return
     }
 

@@ -123,3 +123,13 @@ test "a held Space gives one answer, and doesn't skip past it" {
   tab.key_up("space")
   expect tab.is_visible("Next") and tab.count(css(".pips .done")) == 1
 }
+
+test "a drag goes on when another finger is lifted" {
+  tab = at_a_question()
+  tab.finger_down(css(".picker"), 0.0, -111.0)
+  tab.finger_down(css(".picker"), 0.0, 72.0, finger: 2)
+  tab.finger_up(finger: 2)
+  tab.finger_move(css(".picker"), 111.0, 0.0)
+  tab.finger_up()
+  expect (picked(tab) + rotation_of(tab, ".ring")) % 360 == 90
+}

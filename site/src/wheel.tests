@@ -1,4 +1,5 @@
 import json
+import random
 import test_tabs { BrowserTab, css, wait }
 
 import ./page_helpers {
@@ -132,4 +133,35 @@ test "a drag goes on when another finger is lifted" {
   tab.finger_move(css(".picker"), 111.0, 0.0)
   tab.finger_up()
   expect (picked(tab) + rotation_of(tab, ".ring")) % 360 == 90
+}
+
+test "a finger that pressed the ring moves the pick until it's lifted, and no other does" {
+  set_time_limit(120s)
+  tab = at_a_question()
+  pick_hue(tab, hue.turn(0, -rotation_of(tab, ".ring")))
+
+  // For each finger that's down, whether it came down on the ring.
+  var pressed_ring = Map<Int, Bool>(), rng = random.new(1), angle = 0
+  for _ in 0..80 {
+    (finger, to, is_heads) = (rng.between(1, 3), 30 * rng.below(12), rng.below(2) == 0)
+    (x, y) = (F64(to).to_radians().sin(), -F64(to).to_radians().cos())
+    match pressed_ring.get(finger) {
+      none => {
+        radius = if is_heads { 111.0 } else { 72.0 }
+        tab.finger_down(css(".picker"), radius * x, radius * y, finger: finger)
+        pressed_ring[finger] = is_heads
+        if is_heads { angle = to }
+      }
+      some(is_dragging) if is_heads => {
+        tab.finger_move(css(".picker"), 125.0 * x, 125.0 * y, finger: finger)
+        if is_dragging { angle = to }
+      }
+      some(_) => {
+        tab.finger_up(finger: finger)
+        _ = pressed_ring.swap_remove(finger)
+      }
+    }
+
+    expect (picked(tab) + rotation_of(tab, ".ring")) % 360 == angle
+  }
 }

@@ -37,17 +37,18 @@ pub view Knob(shade: Hue) {
 
 // A wheel to pick from, by the pointer or the arrow keys. Enter or Space confirms the pick.
 pub view Picker(turn: Hue, pick: Hue?, on.pick: Hue, on.confirm) {
-  var dragging_pointer: Int? = none
+  // The pointers that pressed the ring, and are still down.
+  var dragging = Set<Int>()
 
   fn press(event: PointerEvent) {
     (x, y) = position_of(event)
     if event.button != 0 or not dial.is_on_ring(x, y) { return }
-    @dragging_pointer = event.id
+    @dragging.add(event.id)
     drag(event)
   }
 
   fn drag(event: PointerEvent) {
-    if @dragging_pointer != event.id { return }
+    if not @dragging.has(event.id) { return }
     (x, y) = position_of(event)
     on.pick(hue.turn(dial.angle_at(x, y), -turn))
   }
@@ -79,8 +80,8 @@ pub view Picker(turn: Hue, pick: Hue?, on.pick: Hue, on.confirm) {
     aria-valuetext={pick.map(shade => "{hue.name(shade)}, {shade}°") else "No color yet"}
     on.pointerdown={press(event)}
     on.pointermove={drag(event)}
-    on.pointerup={@dragging_pointer = none}
-    on.pointercancel={@dragging_pointer = none}
+    on.pointerup={_ = @dragging.swap_remove(event.id)}
+    on.pointercancel={_ = @dragging.swap_remove(event.id)}
     on.keydown={use_key(event)}
   >
     if pick is some(shade) { <Knob shade={shade}/> }

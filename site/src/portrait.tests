@@ -48,3 +48,12 @@ test "a room is a close call if another cause is likelier than its own" {
   expect Keepsake { answer, fate: :swap, chances }.is_close_call()
   expect not Keepsake { answer, fate: :guess, chances }.is_close_call()
 }
+
+// One pick of this week is 72° from the truth, and 139° from the nearest other window.
+test "a pick that's nothing like another window isn't drawn as swapped" {
+  portrait = portrait_of(Player { blur: 30.0 }.play(42, seed: 9).answers)
+  expect portrait.count(:swap) == 1
+  for room in portrait.rooms {
+    if room.fate == :swap { expect room.chances.swap > 0 }
+  }
+}

@@ -15,6 +15,12 @@ pub type Portrait { pub readonly breakdown: Breakdown, pub readonly rooms: List<
     drawn = @rooms.count(room => room.fate == cause)
     (drawn * 100 - @rooms.size * @breakdown.percent.of(cause)).abs() < 100
   }
+  // No two rooms would be likelier, taken together, with each other's causes.
+  claim every a in @rooms {
+    every b in @rooms {
+      a.chances.of(b.fate) * b.chances.of(a.fate) <= a.chances.of(a.fate) * b.chances.of(b.fate)
+    }
+  }
 
 pub fn of(answers: [Answer]) -> Portrait? {
   claim (result is none) == (answers.size < 24)

@@ -57,3 +57,22 @@ test "a pick that's nothing like another window isn't drawn as swapped" {
     if room.fate == :swap { expect room.chances.swap > 0 }
   }
 }
+
+type Tenths = Int where 0 <= it <= 5
+type Degrees = Int where 5 <= it <= 40
+
+test "no two rooms are each drawn as what suits the other better" (
+  swaps: Tenths,
+  guesses: Tenths,
+  blur: Degrees,
+  seed: u16,
+) {
+  player = Player { swaps: F64(swaps) / 10.0, guesses: F64(guesses) / 10.0, blur: F64(blur) }
+  rooms = portrait_of(player.play(42, seed).answers).rooms
+  for a in rooms {
+    for b in rooms {
+      expect a.chances.of(a.fate) >= a.chances.of(b.fate)
+        or b.chances.of(b.fate) >= b.chances.of(a.fate)
+    }
+  }
+}

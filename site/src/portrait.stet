@@ -27,11 +27,12 @@ pub fn of(answers: [Answer]) -> Portrait? {
   claim if result is some(kept) { kept.rooms.map(room => room.answer) == answers }
 
   found = try breakdown.of(answers)
-  fates = choose_fates(found)
+  chances = found.fit.chances.map(chance => breakdown.as_percentages(chance))
+  fates = trade(choose_fates(found), chances)
   rooms = List.filled_by(answers.size, i => Keepsake {
     answer: answers[i],
     fate: fates[i],
-    chances: breakdown.as_percentages(found.fit.chances[i]),
+    chances: chances[i],
   })
 
   Portrait { breakdown: found, rooms }
@@ -82,6 +83,50 @@ fn best_blank_for(cause: Cause, fates: [Cause], chances: [ByCause<F64>]) -> Int 
 
   blanks = List.filled_by(fates.size, i => i).filter(i => fates[i] == :guess)
   blanks.max_by(i => chances[i].of(cause)) else panic("the quotas add up to the number of rooms")
+}
+
+// A cause that chose late may be left with a room that doesn't suit it at all, so rooms trade
+// causes for as long as that helps. That ends, since each trade leaves fewer rooms with no chance,
+// or else makes the others likelier.
+fn trade(first_choice: [Cause], chances: [ByCause<Int>]) -> List<Cause> {
+  proved require chances.size == first_choice.size
+  proved require every chance in chances {
+    every cause: Cause { 0 <= chance.of(cause) <= 100 }
+  }
+
+  claim result.size == first_choice.size
+  claim every cause: Cause {
+    result.count(fate => fate == cause) == first_choice.count(fate => fate == cause)
+  }
+
+  claim every a in 0..result.size {
+    every b in 0..result.size {
+      chances[a].of(result[b]) * chances[b].of(result[a])
+        <= chances[a].of(result[a]) * chances[b].of(result[b])
+    }
+  }
+
+  claim never panics
+
+  var fates = copy first_choice
+  while find_trade(fates, chances) is some((a, b)) {
+    invariant is_permutation(fates, first_choice)
+
+    fates.swap(a, b)
+  }
+
+  fates
+}
+
+fn find_trade(fates: [Cause], chances: [ByCause<Int>]) -> (Int, Int)? {
+  for a in 0..fates.size {
+    for b in 0..fates.size {
+      as_they_are = chances[a].of(fates[a]) * chances[b].of(fates[b])
+      if chances[a].of(fates[b]) * chances[b].of(fates[a]) > as_they_are { return (a, b) }
+    }
+  }
+
+  none
 }
 
 // What the room's window shows, as memory kept it.

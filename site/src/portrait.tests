@@ -12,7 +12,9 @@ test "each room keeps the pick, the neighbor's color or nothing" {
   expect not rooms.any(room => room.is_close_call())
 }
 
-test "the rooms follow the shares, and the sharp ones are the likeliest to be sharp" (seed: u16) {
+test "the rooms follow the shares, and the first choice of sharp ones is the likeliest" (
+  seed: u16,
+) {
   answers = Player { swaps: 0.2, guesses: 0.2, blur: 15.0 }.play(42, seed).answers
   portrait = portrait_of(answers)
   expect portrait.rooms.map(room => room.answer) == answers
@@ -20,24 +22,22 @@ test "the rooms follow the shares, and the sharp ones are the likeliest to be sh
     expect (portrait.count(cause) * 100 - 42 * portrait.breakdown.percent.of(cause)).abs() < 100
   }
 
-  chances = portrait.breakdown.fit.chances
-  for i, sharp in portrait.rooms {
-    for j, other in portrait.rooms {
-      if sharp.fate == :blur and other.fate != :blur { expect chances[i].blur >= chances[j].blur }
+  (fates, chances) = (choose_fates(portrait.breakdown), portrait.breakdown.fit.chances)
+  for i, sharp in fates {
+    for j, other in fates {
+      if sharp == :blur and other != :blur { expect chances[i].blur >= chances[j].blur }
     }
   }
 }
 
-test "of the rooms that aren't sharp, the swapped ones are the likeliest to be swapped" (
+test "of the rooms that aren't sharp, the first choice of swapped ones is the likeliest" (
   seed: u16,
 ) {
   portrait = portrait_of(Player { swaps: 0.3, guesses: 0.3, blur: 15.0 }.play(42, seed).answers)
-  chances = portrait.breakdown.fit.chances
-  for i, swapped in portrait.rooms {
-    for j, blank in portrait.rooms {
-      if swapped.fate == :swap and blank.fate == :guess {
-        expect chances[i].swap >= chances[j].swap
-      }
+  (fates, chances) = (choose_fates(portrait.breakdown), portrait.breakdown.fit.chances)
+  for i, swapped in fates {
+    for j, blank in fates {
+      if swapped == :swap and blank == :guess { expect chances[i].swap >= chances[j].swap }
     }
   }
 }

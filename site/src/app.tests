@@ -53,3 +53,10 @@ test "random clicks and keys never break the page" {
   tab = open_with(Player { swaps: 0.2, guesses: 0.2, blur: 15.0 }.play(each(0, 41, 42), seed: 1))
   tab.run_random_steps(60)
 }
+
+test "there's still a wheel on a laptop that's zoomed to 300%" {
+  tab = open_tab("/")
+  tab.resize(455, 217)
+  tab.click("Begin on Monday")
+  expect tab.bounding_box(css(".controls")).width >= 100.0
+}

@@ -1,7 +1,7 @@
 import test_tabs { BrowserTab, css, open_tab, wait }
 
 import ./helpers { Player }
-import ./page_helpers { answer_glimpse, lights_shown, open_with }
+import ./page_helpers { answer_by_keys, answer_glimpse, lights_shown, open_with }
 
 with test_tabs
 
@@ -37,6 +37,35 @@ test "every window and the whole wheel are in view together, on any screen" {
   expect not tab.overflows_horizontally(css("html"))
   tab.click("On to Friday")
   expect is_in_view(tab, ".dark-glass, .wheel", height)
+}
+
+fn expect_playable(tab: BrowserTab, height: Int) {
+  expect is_in_view(tab, ".dark-glass, .light, .controls", height)
+  expect not tab.overflows_horizontally(css("html, .panel, .week li, .prompt"))
+  expect tab.bounding_boxes(css(".dark-glass")).all(window => window.width >= 12.0)
+
+  wheel = tab.bounding_box(css(".controls"))
+  expect wheel.width >= 100.0
+  expect not tab.bounding_boxes(css(".prompt > *, .building")).any(box => box.overlaps(wheel))
+}
+
+test "the windows and the wheel are big enough to use, and in view, in a window of any shape" {
+  set_time_limit(240s)
+  width = each(320, 455, 560, 561, 800, 801)
+  tab = open_with(Player {}.play(36, seed: 1))
+  tab.click("Carry on with Sunday")
+  for height in [200, 260, 330, 520, 521, 640] {
+    tab.resize(width, height)
+    wait(1s)
+    expect_playable(tab, height)
+    tab.press("enter")
+    wait(1s)
+    expect_playable(tab, height)
+    wait(3s)
+    expect_playable(tab, height)
+    answer_by_keys(tab)
+    expect_playable(tab, height)
+  }
 }
 
 test "each part of the ending fits a phone" {

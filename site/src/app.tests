@@ -70,7 +70,8 @@ test "the windows and the wheel are big enough to use, and in view, in a window 
 
 test "each part of the ending fits a phone" {
   tab = open_with(Player { swaps: 0.2, guesses: 0.2, blur: 15.0 }.play(42, seed: 1))
-  tab.resize(320, 640)
+  (width, height) = each((320, 640), (568, 260))
+  tab.resize(width, height)
   for topic in ["Shares", "Rooms", "Misses", "Method"] {
     tab.click(topic)
     expect not tab.overflows_horizontally(css("html, .panel"))

@@ -39,3 +39,12 @@ button.hub:disabled { background: none; box-shadow: none; color: var(--dim); opa
   .prompt { height: 4rem }
   .prompt p { margin-top: 0.15rem; font-size: 0.875rem }
 }
+
+/* In a cramped window the words go last, where they can wrap without moving the wheel. */
+@media (max-height: 520px) and (max-width: 800px), (max-height: 300px) {
+  .controls { width: min(100%, max(7rem, 100svh - 6.5rem)) }
+  .prompt { order: 1; height: auto }
+  .prompt :global(h2) { font-size: 1.05rem }
+  .prompt :global(p) { margin-top: 0.15rem; font-size: 0.8rem }
+  .controls button.hub { padding: 0; font-size: 0.75rem; line-height: 1.1 }
+}

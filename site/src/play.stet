@@ -25,7 +25,7 @@ live outlined: Room? = match game.phase {
 }
 
 pub view Play() {
-  <Stage>
+  <Stage class="playing">
     view picture() {
       <Building panes={facade.lit_by(@lit_now)} role="img" aria-label="The apartment block">
         if @outlined is some(room) { <Outline room={room}/> }

@@ -3,7 +3,7 @@
 
 .stage {
   display: grid;
-  grid-template-columns: minmax(0, 1fr) minmax(20rem, 27rem);
+  grid-template-columns: minmax(0, 1fr) minmax(22rem, min(50%, 27rem));
   gap: clamp(1rem, 3vw, 3rem);
   max-width: 80rem;
   min-height: 100svh;
@@ -68,5 +68,22 @@
     padding: 0.5rem 1.25rem;
     border: none;
     background: none;
+  }
+}
+
+/* A cramped window is too low to stack the building and the wheel, so they get half of it each. */
+@media (max-height: 520px) and (max-width: 800px), (max-height: 300px) {
+  .playing .stage { grid-template: auto / minmax(0, 1fr) min(50%, 27rem); gap: 0; padding: 0 }
+  .playing .picture { position: sticky; height: 100svh; padding-top: 0.5rem }
+
+  .playing .panel {
+    gap: 0.25rem;
+    align-self: stretch;
+    width: auto;
+    margin: 0;
+    padding: 0.25rem;
+    border: none;
+    border-radius: 0;
+    background: var(--night);
   }
 }

@@ -1,9 +1,12 @@
-import test_tabs { css }
+import json
+import test_tabs { css, wait }
 
+import ./helpers { Player }
 import ./page_helpers {
-  fill_of, lights_shown, outlined_room, paint, pick_hue, rotation_of, start_playing, target_among,
-  watch,
+  fill_of, lights_shown, open_with, outlined_room, paint, pick_hue, rotation_of, saved_week,
+  start_playing, target_among, watch,
 }
+import ./scene { Light }
 
 with test_tabs
 
@@ -37,4 +40,40 @@ test "a pick that's like another window points that window out" {
   expect tab.is_visible("That's like another window")
   expect rotation_of(tab, ".neighbor.lookalike") == other.hue
   expect tab.attribute(css(".lookalike-frame"), "transform") == facade.place(other.room)
+}
+
+// A pick's miss in tens of degrees, rounded up, and whether it's more like another window.
+fn kind_of(picked: Hue, target: Light, lights: [Light]) -> (Int, Bool) {
+  miss = hue.distance(picked, target.hue)
+  (miss.ceil_div(10), lights.any(light => hue.distance(picked, light.hue) < min(miss, 16)))
+}
+
+test "wherever an early pick lands, the page says where, and nothing about why" {
+  set_time_limit(180s)
+  so_far = Player {}.play(19, seed: 1)
+  tab = open_with(so_far)
+
+  // There are 19 sizes of miss, and the least two can't be like another window.
+  var seen = Set<(Int, Bool)>(), glimpses = 0
+  while seen.size < 36 {
+    expect glimpses < 150
+    glimpses += 1
+
+    tab.click("Carry on with Thursday")
+    wait(1s)
+    tab.click("Look up")
+    lights = watch(tab)
+    target = target_among(tab, lights)
+    picks = List<Hue>.filled_by(360, shade => shade)
+    pick_hue(tab, picks.first_where(pick => not seen.has(kind_of(pick, target, lights))) else 0)
+    tab.click("That's it")
+
+    given = saved_week(tab).answers[19]
+    kind = kind_of(given.picked, given.question.target(), given.question.scene.lights)
+    seen.add(kind)
+    heading = if kind.1 { "That's like another window" } else { praise(given.miss()) }
+    expect tab.texts(css(".panel > div"))
+      == ["{heading} It was You said {given.miss()}° apart", "Next"]
+    tab.store(:local, "week", json.encode(so_far))
+  }
 }

@@ -43,11 +43,18 @@ test "a new week is only started once that's confirmed" {
   expect tab.is_visible("Monday evening") and answer_count(tab) == 0
 }
 
-test "a damaged save gives a fresh start" {
+test "a damaged save gives a fresh start, and is set aside" {
+  damaged = `{"answers":[{"picked":900}]}`
   tab = open_blank_tab()
-  tab.store(:local, "week", `{"answers":[{"picked":900}]}`)
+  tab.store(:local, "week", damaged)
   tab.visit("/")
   expect tab.is_visible("Begin on Monday")
+
+  tab.click("Begin on Monday")
+  tab.click("Look up")
+  _ = watch(tab)
+  answer_by_keys(tab)
+  expect saved_week(tab).answers.size == 1 and tab.stored(:local, "week.unread") == damaged
 }
 
 test "the game goes on when the browser's storage is full" {

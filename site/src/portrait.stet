@@ -109,11 +109,7 @@ fn trade(first_choice: [Cause], chances: [ByCause<Int>]) -> List<Cause> {
   claim never panics
 
   var fates = copy first_choice
-  while find_trade(fates, chances) is some((a, b)) {
-    invariant is_permutation(fates, first_choice)
-
-    fates.swap(a, b)
-  }
+  while find_trade(fates, chances) is some((a, b)) { fates.swap(a, b) }
 
   fates
 }

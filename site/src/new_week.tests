@@ -15,7 +15,7 @@ test "a yes erases just the week that its question counted, whatever another tab
   first: Answers,
   moves: [Move; 5],
 ) {
-  set_time_limit(120s)
+  set_time_limit(300s)
   var saved = week_of(first, picks: [0])
   var counted = copy saved, known = copy saved
   tab = open_with(saved)

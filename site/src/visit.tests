@@ -43,6 +43,15 @@ test "the arrow keys go from room to room, and stop at the walls" {
   expect tab.is_focused(css("#door-13"))
 }
 
+test "Alt+Left leaves the chosen room as it is" {
+  tab = open_with(week_of(42, mixed_picks))
+  tab.click("Monday, glimpse 4: sharp")
+  tab.press("alt+left")
+  expect tab.texts(css("h3")) == ["Monday, glimpse 4: sharp"]
+  tab.press("left")
+  expect tab.texts(css("h3")) == ["Monday, glimpse 3: swapped"]
+}
+
 test "a replay has the scene's own lights, and outlines the one that was asked about" {
   played = Player { swaps: 0.2, guesses: 0.2, blur: 15.0 }.play(42, seed: 1)
   tab = open_with(played)

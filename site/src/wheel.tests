@@ -165,3 +165,17 @@ test "a finger that pressed the ring moves the pick until it's lifted, and no ot
     expect (picked(tab) + rotation_of(tab, ".ring")) % 360 == angle
   }
 }
+
+test "Alt, Ctrl or Meta with Left leaves the pick where it is" {
+  tab = at_a_question()
+  pick_hue(tab, 219)
+  for key in ["alt+left", "ctrl+left", "meta+left"] {
+    tab.press(key)
+    expect picked(tab) == 219
+  }
+
+  tab.press("left")
+  expect picked(tab) == 213
+  tab.press("shift+left")
+  expect picked(tab) == 212
+}

@@ -1,7 +1,7 @@
 import test_tabs { BrowserTab, css, open_tab, wait }
 
 import ./helpers { Player }
-import ./page_helpers { answer_by_keys, answer_glimpse, lights_shown, open_with }
+import ./page_helpers { answer_by_keys, answer_glimpse, lights_shown, open_with, saved_week }
 
 with test_tabs
 
@@ -89,4 +89,52 @@ test "there's still a wheel on a laptop that's zoomed to 300%" {
   tab.resize(455, 217)
   tab.click("Begin on Monday")
   expect tab.bounding_box(css(".controls")).width >= 100.0
+}
+
+// All that an arrow can change: the words, the focus, the pick and how many answers are saved.
+fn state_of(tab: BrowserTab) -> List<Text?> {
+  var state: List<Text?> = [tab.screen(), "{saved_week(tab).answers.size}"]
+  if tab.count(css(":focus")) == 1 { state.push(tab.name_of(css(":focus"))) }
+  if tab.count(css(".picker")) == 1 { state.push(tab.attribute(css(".picker"), "aria-valuetext")) }
+  state
+}
+
+// Tries every shortcut at each place where Tab stops. No screen has more than eight.
+fn expect_shortcuts_do_nothing(tab: BrowserTab) {
+  for _ in 0..9 {
+    before = state_of(tab)
+    for held in ["alt", "ctrl", "meta", "alt+shift", "ctrl+shift", "meta+shift", "ctrl+alt"] {
+      for arrow in ["left", "right", "up", "down"] {
+        tab.press("{held}+{arrow}")
+        expect state_of(tab) == before
+      }
+    }
+
+    tab.press("tab")
+  }
+}
+
+test "an arrow with Alt, Ctrl or Meta changes nothing, on any screen or control" {
+  set_time_limit(240s)
+  tab = open_with(Player {}.play(35, seed: 1))
+  expect_shortcuts_do_nothing(tab)
+  for button in ["Carry on with Saturday", "Look up"] {
+    wait(1s)
+    tab.click(button)
+    wait(4s)
+    expect_shortcuts_do_nothing(tab)
+  }
+
+  tab.press_in(css(".picker"), "right")
+  expect_shortcuts_do_nothing(tab)
+  for button in ["That's it", "Next", "Start a new week"] {
+    wait(1s)
+    tab.click(button)
+    expect_shortcuts_do_nothing(tab)
+  }
+
+  tab.close()
+  ending = open_with(Player {}.play(42, seed: 1))
+  ending.click(css("#door-14"))
+  expect_shortcuts_do_nothing(ending)
 }

@@ -2,8 +2,8 @@
 """Plays the built site in Chromium, and reads its pixels.
 
 The page tests see attributes, and have made-up random numbers. Only this sees what the style
-sheets let through, and the browser's own dice. It looks at screens that stand still, so that a
-slow machine makes no difference.
+sheets let through, the browser's own dice, and which keys are kept from the browser. It looks at
+screens that stand still, so that a slow machine makes no difference.
 """
 import base64, functools, http.server, itertools, json, math, os, shutil, signal, socket, struct
 import subprocess, tempfile, threading, time, zlib
@@ -87,20 +87,40 @@ def lightness_and_hue(pixel):
             math.degrees(math.atan2(blue_to_yellow, green_to_red)))
 
 
-def week_until_sunday():
-    scenes = [[{"room": i, "hue": 45 * i} for i in range(2 + glimpse // 6)] for glimpse in range(36)]
-    return {"answers": [{"question": {"scene": {"lights": lights}, "asked": 0}, "picked": 0}
+def load_week(browser, glimpses):
+    scenes = [[{"room": i, "hue": 45 * i} for i in range(2 + glimpse // 6)]
+              for glimpse in range(glimpses)]
+    week = {"answers": [{"question": {"scene": {"lights": lights}, "asked": 0}, "picked": 0}
                         for lights in scenes]}
+    browser.run(f"localStorage.week = {json.dumps(json.dumps(week))}")
+    browser.call("Page.reload")
+
+
+def blocks(browser, selector, key, held):
+    """Whether any element that matches keeps a key from the browser."""
+    event = {"key": key, "bubbles": True, "cancelable": True, **{name: True for name in held}}
+    blocked = browser.run(f"[...document.querySelectorAll({json.dumps(selector)})].map(element =>"
+                          f" !element.dispatchEvent(new KeyboardEvent('keydown', {json.dumps(event)})))")
+    assert blocked, f"nothing matches {selector}"
+    return any(blocked)
+
+
+def check_shortcuts(browser):
+    """No element of this screen blocks an arrow that's pressed with Alt, Ctrl or Meta."""
+    for key in ["ArrowLeft", "ArrowRight", "ArrowUp", "ArrowDown"]:
+        for modifier in ["altKey", "ctrlKey", "metaKey"]:
+            for held in [[modifier], [modifier, "shiftKey"]]:
+                assert not blocks(browser, "body *", key, held), f"{key} is blocked with {held}"
 
 
 def play_a_glimpse(browser, address):
     """Answers Sunday's first glimpse, checks the picture, and returns the scene's lights."""
     browser.call("Page.navigate", url=address)
     browser.wait_for("Begin on Monday")
-    browser.run(f"localStorage.week = {json.dumps(json.dumps(week_until_sunday()))}")
-    browser.call("Page.reload")
+    load_week(browser, 36)
     for button in ["Carry on with Sunday", "Look up"]:
         browser.wait_for(button)
+        check_shortcuts(browser)
         browser.press("Enter", "\r")
 
     # No silhouette or bar covers the point (20, 7), and an outline runs through (-7, 23).
@@ -108,8 +128,11 @@ def play_a_glimpse(browser, address):
     outlined = [room for room in range(42)
                 if lightness_and_hue(browser.pixel_by_window(room, -7, 23))[0] > 0.75]
     browser.press("ArrowRight")
+    check_shortcuts(browser)
+    assert blocks(browser, ".picker", "ArrowLeft", [])
     browser.press("Enter", "\r")
     browser.wait_for("° apart")
+    check_shortcuts(browser)
 
     question = json.loads(browser.run("localStorage.week"))["answers"][36]["question"]
     lights = question["scene"]["lights"]
@@ -124,6 +147,13 @@ def play_a_glimpse(browser, address):
         else:
             assert lightness < 0.4, (room, lightness, lights)
     return lights
+
+
+def check_the_ending(browser):
+    load_week(browser, 42)
+    browser.wait_for("The building you remember")
+    check_shortcuts(browser)
+    assert blocks(browser, "#door-3", "ArrowLeft", [])
 
 
 class QuietHandler(http.server.SimpleHTTPRequestHandler):
@@ -141,6 +171,7 @@ def main():
             browser = Browser(profile)
             try:
                 scenes.append(play_a_glimpse(browser, f"http://127.0.0.1:{server.server_port}/"))
+                check_the_ending(browser)
             finally:
                 browser.close()
     assert scenes[0] != scenes[1], "two players were dealt the same scene"

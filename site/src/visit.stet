@@ -4,6 +4,7 @@ import ./building { Outline }
 import ./causes { Cause }
 import ./facade
 import ./hue
+import ./keys
 import ./ledger { Key }
 import ./portrait { Keepsake }
 import ./scene { Room }
@@ -14,6 +15,7 @@ import ./wheel { Knob, Wheel }
 // For the building: a button over each window. Tab stops at one, and the arrows reach the rest.
 pub view Doors(rooms: [Keepsake], current: Room, on.visit: Room) {
   fn use_key(event: KeyEvent, room: Room) {
+    if keys.is_browser_shortcut(event) { return }
     next = match event.key {
       "ArrowLeft" => facade.next_door(room, across: -1)
       "ArrowRight" => facade.next_door(room, across: 1)

@@ -1,6 +1,7 @@
 // The color wheel.
 import ./dial
 import ./hue { Hue }
+import ./keys
 
 const view_box = "{-dial.reach} {-dial.reach} {2.0 * dial.reach} {2.0 * dial.reach}"
 
@@ -54,6 +55,8 @@ pub view Picker(turn: Hue, pick: Hue?, on.pick: Hue, on.confirm) {
   }
 
   fn use_key(event: KeyEvent) {
+    if keys.is_browser_shortcut(event) { return }
+
     // The first arrow starts at the top, which is a different hue each time.
     from = pick else hue.turn(0, -turn)
     step = if event.shift { 1 } else { 6 }

@@ -4,6 +4,7 @@ h2 { font-size: clamp(1.5rem, 2.4vw, 1.9rem); outline: none }
 .tally { display: flex; justify-content: space-between; margin: 0; padding: 0; list-style: none }
 .tally li { display: flex; align-items: center; gap: 0.4rem; margin: 0; font-size: 0.9rem }
 .tally svg { width: clamp(1.5rem, 7vw, 2.1rem) }
+.note { margin-top: 0.5rem; font-size: 0.8rem; line-height: 1.35 }
 
 .segmented { display: grid; grid-template-columns: 1fr 1fr; width: 100%; background: #161a30 }
 .segmented button { color: var(--dim) }

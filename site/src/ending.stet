@@ -52,7 +52,12 @@ pub view Ending(kept: Portrait) {
       <h2 tabindex="-1" autofocus>"The building you remember"</h2>
       <p class="lead muted">"Each room is an answer. Choose one to see it again."</p>
     </div>
-    <Tally kept={kept}/>
+    <div>
+      <Tally kept={kept}/>
+      <p class="note muted">
+        "Counts and shares can differ, since each room shows only its likeliest cause."
+      </p>
+    </div>
     <div class="segmented" role="group" aria-label="Light the building">
       <button aria-pressed={not @shows_truth} on.click={@shows_truth = false}>
         "As you kept it"

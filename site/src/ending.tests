@@ -28,20 +28,36 @@ test "a whole week of true answers ends with every room sharp" {
 
 test "the building has the rooms that its words and shares say" {
   tab = open_with(week_of(42, mixed_picks))
-  expect tab.texts(css(".tally span")) == ["28 sharp", "6 swapped", "8 blank"]
+  expect tab.texts(css(".tally span")) == ["28 sharp", "7 swapped", "7 blank"]
   expect [".silhouette", ".arrows", ".fog"].map(mark => tab.count(css(".window {mark}")))
-    == [28, 6, 8]
+    == [28, 7, 7]
   expect tab.texts(css(".shares strong")) == ["66%", "14%", "20%"]
 
-  for floor in 0..6 {
+  for floor in 0..7 {
     window = List.filled_by(6, i => ".window[data-room='{floor * 6 + i}']")
     expect fill_of(tab, "{window[1]} .light") == paint(358)
     expect fill_of(tab, "{window[2]} .light") == paint(45)
     expect fill_of(tab, "{window[2]} .own-color") == paint(0)
     expect tab.count(css("{window[4]} .fog")) == 1
   }
+}
 
-  expect tab.count(css("[data-room='38'] .fog, [data-room='40'] .fog")) == 2
+test "the counts, the chart and the copied result follow the rooms, and not the shares" {
+  tab = open_with(week_of(42, picks: [0, 10, 350, 45, 55, 35]))
+  expect tab.texts(css(".tally span")) == ["21 sharp", "21 swapped", "0 blank"]
+  expect tab.has_text(
+    css(".note"),
+    "Counts and shares can differ, since each room shows only its likeliest cause.",
+  )
+  for room in 0..42 {
+    mark = if room % 6 < 3 { ".silhouette" } else { ".arrows" }
+    expect tab.count(css(".window[data-room='{room}'] {mark}")) == 1
+  }
+
+  tab.click("Misses")
+  expect [".dot.blur", ".dot.swap", ".dot.guess"].map(dot => tab.count(css(dot))) == [21, 21, 0]
+  tab.click("Copy my result")
+  expect (tab.copied() else "").lines()[1..8].all(floor => floor == "🟨🟨🟨🔁🔁🔁")
 }
 
 test "a player who never had the right color isn't told how blurred it was" {
@@ -72,11 +88,17 @@ test "a new week can be started from the ending" {
 }
 
 test "the result is copied with Sunday on top, as in the picture" {
-  tab = open_with(week_of(42, mixed_picks))
+  // Sunday's third pick is a plain guess too.
+  tab = open_with(week_of(42, List.filled_by(42, i => if i == 38 {
+    337
+  } else {
+    mixed_picks[i % 6]
+  })))
+
   tab.click("Copy my result")
   expect tab.copied()
     == "The Color of That Window\n🟨🟨⬛🟨⬛🟨\n"
       + "🟨🟨🔁🟨⬛🟨\n".repeat(6)
-      + "🟨 66% slight blur\n🔁 14% borrowed\n⬛ 20% pure guess"
+      + "🟨 66% slight blur\n🔁 12% borrowed\n⬛ 22% pure guess"
   expect tab.is_visible("Copied. Paste it to a friend.")
 }

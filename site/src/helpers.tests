@@ -54,6 +54,5 @@ pub fn week_of(glimpses: Int, picks: [Hue]) -> Week {
 }
 
 // On each evening, four picks are within 2° of the truth, one is 1° from the neighbor at 45°, and
-// one is as far from the lit colors as it can be. Seven plain guesses suggest an eighth that hit a
-// neighbor by luck, and that's likeliest on Sunday, when there are the most neighbors to hit.
+// one is as far from the lit colors as it can be.
 pub const mixed_picks: List<Hue> = [2, 358, 46, 1, 337, 0]

@@ -48,8 +48,8 @@ view Row(evening: Evening, rooms: [Keepsake]) {
     // Each dot is at its own height, so that equal misses don't hide one another.
     for i, room in rooms key i {
       <path
-        class="dot {room.fate.name}"
-        d={shape(room.fate)}
+        class="dot {room.fate().name}"
+        d={shape(room.fate())}
         transform="translate({x_of(room.answer.miss()).to_fixed(1)} {4 * i - 10})"
         fill="{hue.color(room.answer.picked)}"
       />

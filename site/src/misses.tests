@@ -19,7 +19,7 @@ test "the chart has each evening's mean miss, with Monday at the bottom" {
 test "each answer has a mark at its miss, in its color and its room's shape" {
   tab = open_with(week_of(42, mixed_picks))
   tab.click("Misses")
-  expect [".dot.blur", ".dot.swap", ".dot.guess"].map(dot => tab.count(css(dot))) == [28, 6, 8]
+  expect [".dot.blur", ".dot.swap", ".dot.guess"].map(dot => tab.count(css(dot))) == [28, 7, 7]
 
   // The axis has 0° at 62 and 45° at 127.25, so a miss of 46° is at 128.7.
   expect tab.attribute(css("text", text: "45°"), "x") == "127.25"

@@ -13,7 +13,7 @@ pub fn write(kept: Portrait) -> Text {
   var lines: List<Text> = ["The Color of That Window"]
   for floor in reverse 0..scene.floors {
     rooms = kept.rooms[floor * rooms_per_floor..(floor + 1) * rooms_per_floor]
-    lines.push(rooms.map(room => square(room.fate)).join(""))
+    lines.push(rooms.map(room => square(room.fate())).join(""))
   }
 
   for cause in Cause.all {

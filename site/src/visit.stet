@@ -52,7 +52,7 @@ pub view Doors(rooms: [Keepsake], current: Room, on.visit: Room) {
 }
 
 fn title(room: Room, kept: Keepsake) -> Text {
-  "{week.evening_of(room).title}, glimpse {facade.column_of(room) + 1}: {kept.fate.room_word}"
+  "{week.evening_of(room).title}, glimpse {facade.column_of(room) + 1}: {kept.fate().room_word}"
 }
 
 pub view Visit(room: Room, kept: Keepsake) {
@@ -107,13 +107,13 @@ view SmallBuilding(given: Answer) {
 }
 
 fn story(kept: Keepsake) -> Text {
-  if kept.is_close_call() {
-    return "A doubtful one. It's drawn {kept.fate.room_word} so that the building matches your shares."
-  }
+  if kept.is_doubtful() { "A doubtful one. {explanation(kept)}" } else { explanation(kept) }
+}
 
+fn explanation(kept: Keepsake) -> Text {
   neighbor = kept.answer.nearest_neighbor()
   gap = hue.distance(neighbor.hue, kept.answer.picked)
-  match kept.fate {
+  match kept.fate() {
     :blur => "You most likely had this very window in mind."
     :swap => "Your pick was {gap}° from the {hue.name(neighbor.hue)} light at {facade.address(neighbor.room)}."
     :guess => "This one is best explained as a guess."

@@ -27,12 +27,40 @@ test "a room gives the chance of each cause" {
   expect tab.texts(css(".chances li")) == ["0% slight blur", "88% borrowed", "12% pure guess"]
 }
 
-test "a room owns up when it isn't drawn as its likeliest cause" {
+test "a blank room is put down to a guess" {
   tab = open_with(week_of(42, mixed_picks))
-  tab.click("Sunday, glimpse 3: blank")
-  expect tab.has_text(css(".story"), "It's drawn blank so that the building matches your shares.")
   tab.click("Sunday, glimpse 5: blank")
   expect tab.texts(css(".story")) == ["This one is best explained as a guess."]
+}
+
+test "a wide miss is sharp if blur is its likeliest cause, and no room is blank to fill a share" {
+  tab = open_with(week_of(42, picks: [0, 15, 345, 45, 60, 30]))
+  tab.click("Thursday, glimpse 5: sharp")
+  expect tab.texts(css(".story")) == ["You most likely had this very window in mind."]
+  expect tab.texts(css(".tally span"))[2] == "0 blank" and tab.count(css(".window .fog")) == 0
+}
+
+test "every room is drawn as the largest chance that it shows, and is doubtful just under 60%" {
+  set_time_limit(120s)
+  tab = open_with(Player { swaps: 0.3, guesses: 0.3, blur: 20.0 }.play(42, seed: 1))
+  var seen = Set<(Int, Bool)>(), counts = [0; 3]
+  for room in 0..42 {
+    tab.click(css("#door-{room}"))
+    shown = tab.texts(css(".chances li")).filter_map(text => text.cut('%').0.to_int())
+    largest = shown.max() else panic("no chance is shown")
+    kind = shown.find(largest) else panic("the largest is one of them")
+    (word, mark) = [("sharp", ".silhouette"), ("swapped", ".arrows"), ("blank", ".fog")][kind]
+    expect tab.texts(css("h3"))[0].ends_with(word)
+    expect tab.count(css(".window[data-room='{room}'] {mark}")) == 1
+    expect tab.has_text(css(".story"), "doubtful") == (largest < 60)
+    expect not tab.has_text(css(".story"), "shares")
+    seen.add((kind, largest < 60))
+    counts[kind] += 1
+  }
+
+  expect seen.size == 6
+  expect tab.texts(css(".tally span"))
+    == ["{counts[0]} sharp", "{counts[1]} swapped", "{counts[2]} blank"]
 }
 
 test "the arrow keys go from room to room, and stop at the walls" {

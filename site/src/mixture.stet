@@ -14,7 +14,11 @@ pub const min_answers = 24
 // The grid has every way to split 100% into steps of 5%, with each of these blurs. A blur is a
 // standard deviation in degrees, and one that's much wider couldn't be told from guessing.
 const steps = 20
-const blurs = [4.0, 6.0, 8.0, 10.0, 13.0, 16.0, 20.0, 25.0, 31.0]
+const blurs = [4.0, 6.0, 8.0, 10.0, 13.0, 16.0, 20.0, 25.0, 31.0, 40.0, 50.0]
+
+// A mix that's all one cause starts with this much weight, and any other with 1. It's a single
+// corner of the grid, so the many mixes near it would otherwise outweigh it even when it's true.
+const pure_weight = 15.0
 
 // How much of the weight a range leaves out at each end.
 const tail = 0.05
@@ -81,7 +85,7 @@ fn weigh_memories(densities_by_blur: [List<ByCause<F64>>]) -> List<Memory> {
   var memories = List<Memory>()
   for mix in mixes() {
     for blur_index, all_densities in densities_by_blur {
-      var weight = 1.0
+      var weight = starting_weight(mix)
       for density in all_densities { weight *= likelihood(mix, density) }
       if weight > 0.0 { memories.push(Memory { mix, blur_index, weight }) }
     }
@@ -90,6 +94,10 @@ fn weigh_memories(densities_by_blur: [List<ByCause<F64>>]) -> List<Memory> {
   total = memories.sum(memory => memory.weight)
   for edit memory in memories { memory.weight /= total }
   memories
+}
+
+fn starting_weight(mix: ByCause<Int>) -> F64 {
+  if Cause.all.any(cause => mix.of(cause) == steps) { pure_weight } else { 1.0 }
 }
 
 fn mixes() -> List<ByCause<Int>> {

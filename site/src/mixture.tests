@@ -29,14 +29,15 @@ fn plain_fit(answers: [Answer]) -> PlainFit {
   }
 
   var total = 0.0
-  for blur in [4.0, 6.0, 8.0, 10.0, 13.0, 16.0, 20.0, 25.0, 31.0] {
+  for blur in [4.0, 6.0, 8.0, 10.0, 13.0, 16.0, 20.0, 25.0, 31.0, 40.0, 50.0] {
     by_cause = answers.map(given => chance_by_cause(given, blur))
     for guesses in 0..=20 {
       for swaps in 0..=20 - guesses {
         mix = [20 - guesses - swaps, swaps, guesses]
         joint =
           by_cause.map(chance => [0, 1, 2].map(cause => F64(mix[cause]) / 20.0 * chance[cause]))
-        weight = joint.sum(parts => parts.sum().ln()).exp()
+        prior = if mix.count(twentieths => twentieths > 0) == 1 { 15.0 } else { 1.0 }
+        weight = prior * joint.sum(parts => parts.sum().ln()).exp()
         if weight == 0.0 { continue }
 
         total += weight

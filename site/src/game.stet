@@ -26,6 +26,7 @@ pub var phase = Phase.welcome
 
 live saved = storage.slot("week", Week(), on.outside_change: leave())
 pub live played: Week = @saved.value
+pub live is_save_unreadable: Bool = @saved.is_unreadable
 
 // The wheel is turned for each question, so that a color can't be remembered as a place on it.
 pub var wheel_turn: Hue = 0

@@ -43,18 +43,47 @@ test "a new week is only started once that's confirmed" {
   expect tab.is_visible("Monday evening") and answer_count(tab) == 0
 }
 
-test "a damaged save gives a fresh start, and is set aside" {
+const unreadable_notice = "Your saved week couldn't be read, so this one starts afresh."
+
+test "a damaged save gives a fresh start, says so until an answer is saved, and is set aside" {
   damaged = `{"answers":[{"picked":900}]}`
   tab = open_blank_tab()
   tab.store(:local, "week", damaged)
   tab.visit("/")
-  expect tab.is_visible("Begin on Monday")
+  expect tab.is_visible(unreadable_notice) and tab.is_visible("Begin on Monday")
+
+  // A glimpse that isn't answered saves nothing.
+  tab.click("Begin on Monday")
+  tab.click("Look up")
+  _ = watch(tab)
+  tab.reload()
+  expect tab.is_visible(unreadable_notice) and tab.is_visible("Begin on Monday")
 
   tab.click("Begin on Monday")
   tab.click("Look up")
   _ = watch(tab)
   answer_by_keys(tab)
+  tab.reload()
+  expect tab.is_visible("Carry on with Monday") and not tab.is_visible(unreadable_notice)
   expect saved_week(tab).answers.size == 1 and tab.stored(:local, "week.unread") == damaged
+
+  // The text that was set aside doesn't bring the notice back.
+  tab.store(:local, "week", json.encode(Week()))
+  tab.reload()
+  expect tab.is_visible("Begin on Monday") and not tab.is_visible(unreadable_notice)
+}
+
+test "a first visit says nothing of an unreadable save" {
+  tab = open_tab("/")
+  expect tab.is_visible("Begin on Monday") and not tab.is_visible(unreadable_notice)
+  tab.reload()
+  expect not tab.is_visible(unreadable_notice)
+}
+
+test "a tab that still has its week doesn't say that it starts afresh when the save is damaged" {
+  tab = open_with(Player {}.play(8, seed: 1))
+  tab.store(:local, "week", "damaged")
+  expect tab.is_visible("Carry on with Tuesday") and not tab.is_visible(unreadable_notice)
 }
 
 test "the game goes on when the browser's storage is full" {

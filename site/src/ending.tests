@@ -80,6 +80,13 @@ test "the building can be lit as it really was, and back again" {
   expect tab.count(css(".window .arrows")) > 0 and tab.count(css(".window .fog")) > 0
 }
 
+test "the method says what becomes of an interrupted glimpse" {
+  tab = open_with(week_of(42, mixed_picks))
+  tab.click("Method")
+  expect tab.has_text(css(".method"), "An interrupted glimpse doesn't count.")
+  expect tab.has_text(css(".method"), "skipping hard ones flatters the shares.")
+}
+
 test "a new week can be started from the ending" {
   tab = open_with(week_of(42, mixed_picks))
   tab.click("Start a new week")

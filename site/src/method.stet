@@ -17,6 +17,10 @@ pub view Method() {
       "Every lit window is equally likely to be asked about, and a scene's colors are always at "
       "least {scene.min_distance}° apart on the wheel."
     </p>
+    <p>
+      "An interrupted glimpse doesn't count. So you can skip one, but skipping hard ones flatters "
+      "the shares."
+    </p>
     <p class="muted">
       "The model is from Bays, Catalao and Husain, " <cite>"Journal of Vision"</cite> ", 2009. "
       "This is a game, and not a test of anyone's health."

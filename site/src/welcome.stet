@@ -45,7 +45,9 @@ pub view Welcome() {
     </p>
     if game.played.answers.is_empty() {
       if game.is_save_unreadable {
-        <p class="notice" role="status">"Your saved week couldn't be read, so this one starts afresh."</p>
+        <p class="notice" role="status">
+          "Your saved week couldn't be read, so this one starts afresh."
+        </p>
       }
       <button class="primary" autofocus on.click={game.begin()}>"Begin on Monday"</button>
       <small class="muted">"It takes about five minutes, and needs full color vision."</small>

@@ -62,3 +62,6 @@ button.primary {
 }
 
 button.primary:hover { background: white }
+
+button.quiet { border: 1px solid #4a5278; background: #161a30; color: var(--dim) }
+button.quiet:hover { background: var(--wall); color: var(--moonlight) }

@@ -15,7 +15,7 @@ h2 { font-size: clamp(1.5rem, 2.4vw, 1.9rem); outline: none }
   display: grid;
   align-content: center;
   gap: 0.7rem;
-  min-height: 22.5rem;
+  min-height: 24.5rem;
   padding: 0;
 }
 

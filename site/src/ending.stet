@@ -55,6 +55,7 @@ pub view Ending(kept: Portrait) {
     <div>
       <Tally kept={kept}/>
       <p class="note muted">
+        "Sharp is slight blur, swapped is borrowed, and blank is pure guess. "
         "Counts and shares can differ, since each room shows only its likeliest cause."
       </p>
     </div>

@@ -80,6 +80,25 @@ test "the building can be lit as it really was, and back again" {
   expect tab.count(css(".window .arrows")) > 0 and tab.count(css(".window .fog")) > 0
 }
 
+test "the ending links each cause's two names" {
+  tab = open_with(week_of(42, mixed_picks))
+  for cause in Cause.all {
+    expect tab.texts(css(".note"))[0]
+      .lower_ascii()
+      .contains("{cause.room_word} is {cause.title.lower_ascii()}")
+  }
+}
+
+test "the tabs stay where they are, whichever is chosen" {
+  tab = open_with(week_of(42, mixed_picks))
+  tab.resize(1366, 1000)
+  place = tab.bounding_box(css("[role=tablist]"))
+  for choice in ["Rooms", "Wednesday, glimpse 3: swapped", "Misses", "Method"] {
+    tab.click(choice)
+    expect tab.bounding_box(css("[role=tablist]")) == place
+  }
+}
+
 test "the method says what becomes of an interrupted glimpse" {
   tab = open_with(week_of(42, mixed_picks))
   tab.click("Method")

@@ -16,7 +16,7 @@ pub view NewWeekButton() {
     }
   }
 
-  <button class="ghost" on.click={ask()}>"Start a new week"</button>
+  <button class="quiet" on.click={ask()}>"Start a new week"</button>
 }
 
 pub fn agrees_to_erase(counted: Week) -> Bool {

@@ -13,6 +13,9 @@
   margin-inline: auto;
 }
 
+/* This keeps its place while it's empty, for the same reason. */
+.caption { height: 2rem; margin-top: -0.4rem }
+
 button.hub {
   position: absolute;
   inset: 30%;
@@ -30,12 +33,13 @@ button.hub:not(.primary, :disabled) { background: var(--trim); font-size: 1rem; 
 button.hub:disabled { background: none; box-shadow: none; color: var(--dim); opacity: 1 }
 
 @media (max-height: 520px) {
-  .controls { width: min(100%, 100svh - 10rem) }
+  .controls { width: min(100%, 100svh - 12rem) }
   .prompt { height: 4rem }
 }
 
 @media (orientation: portrait), (max-width: 560px) {
-  .controls { width: min(100%, 56svh - 8.75rem) }
+  .controls { width: min(100%, 56svh - 9.5rem) }
+  .caption { margin-top: 0 }
   .prompt { height: 4rem }
   .prompt p { margin-top: 0.15rem; font-size: 0.875rem }
 }
@@ -43,7 +47,7 @@ button.hub:disabled { background: none; box-shadow: none; color: var(--dim); opa
 /* In a cramped window the words go last, where they can wrap without moving the wheel. */
 @media (max-height: 520px) and (max-width: 800px), (max-height: 300px) {
   .controls { width: min(100%, max(7rem, 100svh - 6.5rem)) }
-  .prompt { order: 1; height: auto }
+  .prompt, .caption { order: 1; height: auto; margin-top: 0 }
   .prompt :global(h2) { font-size: 1.05rem }
   .prompt :global(p) { margin-top: 0.15rem; font-size: 0.8rem }
   .controls button.hub { padding: 0; font-size: 0.75rem; line-height: 1.1 }

@@ -6,7 +6,7 @@ import ./hue
 import ./progress { Progress }
 import ./scene { Light, Room }
 import ./stage { Stage }
-import ./verdict { Lookalike, Marks, Verdict }
+import ./verdict { Lookalike, Marks, MarksKey, Verdict }
 import ./week { Evening }
 import ./wheel { BlankWheel, Knob, Picker, Wheel }
 
@@ -37,6 +37,9 @@ pub view Play() {
     <Progress played={game.played} current={game.evening}/>
     <div class="prompt" role="status"><Prompt evening={game.evening}/></div>
     <div class="controls"><Controls/></div>
+    <div class="caption">
+      if game.phase is :revealed(given) { <MarksKey given={given}/> }
+    </div>
   </Stage>
 }
 

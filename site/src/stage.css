@@ -69,6 +69,8 @@
     border: none;
     background: none;
   }
+
+  .playing .panel { gap: 0.3rem; padding-bottom: 0 }
 }
 
 /* A cramped window is too low to stack the building and the wheel, so they get half of it each. */

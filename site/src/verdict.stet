@@ -46,6 +46,14 @@ pub view Marks(given: Answer) {
   <Mark shade={given.truth()} class="target"/>
 }
 
+// Says what a wheel's Marks are.
+pub view MarksKey(given: Answer) {
+  <p class="marks-key muted">
+    "The little squares are the scene's colors. The outlined one was asked about."
+    if given.lookalike() is not none { " The dashed one is like your pick." }
+  </p>
+}
+
 view Mark(shade: Hue, ...rect) {
   <rect
     transform="rotate({shade})"

@@ -3,8 +3,8 @@ import test_tabs { css, wait }
 
 import ./helpers { Player }
 import ./page_helpers {
-  fill_of, lights_shown, open_with, outlined_room, paint, pick_hue, rotation_of, saved_week,
-  start_playing, target_among, watch,
+  answer_by_keys, fill_of, lights_shown, open_with, outlined_room, paint, pick_hue, rotation_of,
+  saved_week, start_playing, target_among, watch,
 }
 import ./scene { Light }
 
@@ -28,6 +28,20 @@ test "an answer brings the lights back, and shows how far off it was" {
   expect rotation_of(tab, ".target") == target.hue and rotation_of(tab, ".knob") == picked
   expect tab.attribute(css(".miss"), "d") == dial.arc(target.hue, -12)
   expect tab.count(css(".lookalike, .lookalike-frame")) == 0
+}
+
+test "the squares' key shows under the wheel after an answer, and doesn't move it" {
+  (width, height) = each((360, 640), (844, 390), (820, 1180), (1366, 650))
+  tab = start_playing()
+  tab.resize(width, height)
+  _ = watch(tab)
+  wheel = tab.bounding_box(css(".controls"))
+  expect tab.count(css(".marks-key")) == 0
+
+  answer_by_keys(tab)
+  key = tab.bounding_box(css(".marks-key"))
+  expect tab.bounding_box(css(".controls")) == wheel
+  expect wheel.y + wheel.height <= key.y and key.y + key.height <= F64(height)
 }
 
 test "a pick that's like another window points that window out" {
@@ -72,8 +86,10 @@ test "wherever an early pick lands, the page says where, and nothing about why" 
     kind = kind_of(given.picked, given.question.target(), given.question.scene.lights)
     seen.add(kind)
     heading = if kind.1 { "That's like another window" } else { praise(given.miss()) }
+    key = "The little squares are the scene's colors. The outlined one was asked about."
+      + if kind.1 { " The dashed one is like your pick." } else { "" }
     expect tab.texts(css(".panel > div"))
-      == ["{heading} It was You said {given.miss()}° apart", "Next"]
+      == ["{heading} It was You said {given.miss()}° apart", "Next", key]
     tab.store(:local, "week", json.encode(so_far))
   }
 }

@@ -8,7 +8,7 @@ import ./keys
 import ./ledger { Key }
 import ./portrait { Keepsake }
 import ./scene { Room }
-import ./verdict { Comparison, Lookalike, Marks }
+import ./verdict { Comparison, Lookalike, Marks, MarksKey }
 import ./week
 import ./wheel { Knob, Wheel }
 
@@ -64,6 +64,7 @@ pub view Visit(room: Room, kept: Keepsake) {
       <Knob shade={kept.answer.picked}/>
     </Wheel>
   </div>
+  <MarksKey given={kept.answer}/>
   <Comparison given={kept.answer}/>
   <ul class="chances" aria-label="The chance of each cause">
     for cause in Cause.all {

@@ -15,6 +15,10 @@ test "a room replays its glimpse" {
   expect number_in(tab, ".small-building .outline", "data-room") == 0
   expect rotation_of(tab, ".target") == 0 and rotation_of(tab, ".knob") == 46
   expect tab.texts(css(".comparison strong")) == ["46° apart"]
+  expect tab.has_text(
+    css(".marks-key"),
+    "The little squares are the scene's colors. The outlined one was asked about.",
+  )
   expect tab.texts(css(".story"))
     == ["Your pick was 1° from the orange light at floor 1, window 2."]
 }

@@ -58,11 +58,8 @@ pub view Glazing(pane: Pane, room: Room) {
       <rect class="dark-glass" width={pane_width} height={pane_height}/>
       <Bars/>
     }
-    :lit(shade) => {
-      <Lamplight shade={shade}/>
-      <path class="silhouette" d={silhouettes[(room * 5 + room / 6) % silhouettes.size]}/>
-      <Bars/>
-    }
+    :lit(shade) | :sharp(shade, 0) => <LitRoom shade={shade} room={room}/>
+    :sharp(shade, miss) => <Hazy miss={miss} room={room}><LitRoom shade={shade} room={room}/></Hazy>
     // The room's own color shows in a corner, under the one that it borrowed.
     :swapped(own, borrowed) => {
       <Lamplight shade={borrowed}/>
@@ -74,6 +71,26 @@ pub view Glazing(pane: Pane, room: Room) {
       <text class="question-mark" x="27" y="32" aria-hidden="true">"?"</text>
     }
   }
+}
+
+view LitRoom(shade: Hue, room: Room) {
+  <Lamplight shade={shade}/>
+  <path class="silhouette" d={silhouettes[(room * 5 + room / 6) % silhouettes.size]}/>
+  <Bars/>
+}
+
+view Hazy(miss: Int, room: Room, children: view()) {
+  <filter
+    id="haze-{room}"
+    x="-60%"
+    y="-70%"
+    width="220%"
+    height="240%"
+    color-interpolation-filters="sRGB"
+  >
+    <feGaussianBlur stdDeviation={facade.haze(miss).to_fixed(2)}/>
+  </filter>
+  <g class="hazy" filter="url(#haze-{room})">children()</g>
 }
 
 view Bars() {

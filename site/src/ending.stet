@@ -56,6 +56,7 @@ pub view Ending(kept: Portrait) {
       <Tally kept={kept}/>
       <p class="note muted">
         "Sharp is slight blur, swapped is borrowed, and blank is pure guess. "
+        "A sharp room is hazier the further off your pick was. "
         "Counts and shares can differ, since each room shows only its likeliest cause."
       </p>
     </div>

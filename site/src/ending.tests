@@ -1,6 +1,6 @@
-import test_tabs { css, wait }
+import test_tabs { BrowserTab, css, wait }
 
-import ./helpers { Player, mixed_picks, week_of }
+import ./helpers { Player, fading_week, mixed_picks, week_of }
 import ./page_helpers { answer_glimpse, fill_of, open_with, paint, start_playing }
 
 with test_tabs
@@ -78,6 +78,25 @@ test "the building can be lit as it really was, and back again" {
   expect tab.count(css(".window .arrows, .window .fog")) == 0
   tab.click("As you kept it")
   expect tab.count(css(".window .arrows")) > 0 and tab.count(css(".window .fog")) > 0
+}
+
+// How far the filter that a room's window uses smears it, or 0 if it has none.
+fn haze_of(tab: BrowserTab, room: Int) -> F64 {
+  hazy = css(".window[data-room='{room}'] .hazy")
+  if tab.count(hazy) == 0 { return 0.0 }
+  filter = tab.attribute(hazy, "filter")?.replace("url(", "").replace(")", "") else ""
+  tab.attribute(css("{filter} > *"), "stdDeviation")?.to_float() else panic("it has no blur")
+}
+
+test "a sharp room is hazier the more it missed by, in its pick's color, and crisp as it was" {
+  tab = open_with(fading_week())
+  expect haze_of(tab, 0) == 0.0 and 0.0 < haze_of(tab, 3) < haze_of(tab, 1) < haze_of(tab, 5)
+  expect haze_of(tab, 1) == haze_of(tab, 2)
+  expect fill_of(tab, ".window[data-room='5'] .hazy .light") == paint(15)
+  expect tab.has_text(css(".note"), "A sharp room is hazier the further off your pick was.")
+
+  tab.click("As it was")
+  expect tab.count(css(".hazy")) == 0
 }
 
 test "the ending links each cause's two names" {

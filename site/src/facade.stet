@@ -7,7 +7,16 @@ pub const height = 610
 pub const pane_width = 54
 pub const pane_height = 46
 
-pub type Pane = dark | lit(Hue) | swapped(own: Hue, borrowed: Hue) | blank
+pub type Pane =
+  | dark
+  | lit(Hue)
+  | sharp(picked: Hue, miss: Int)
+  | swapped(own: Hue, borrowed: Hue)
+  | blank
+
+// How far a sharp room's light is smeared, in the drawing's units. It levels off, so that a wide
+// miss still shows its color, and stays out of the next window.
+pub fn haze(miss: Int) -> F64 { 9.0 * F64(miss) / F64(miss + 50) }
 
 pub fn floor_of(room: Room) -> Int { room / scene.rooms_per_floor }
 

@@ -8,3 +8,8 @@ test "only the rooms that have a light are lit" {
   panes = lit_by([Light { room: 8, hue: 200 }])
   expect panes.size == 42 and panes[8] == :lit(200) and panes.count(pane => pane == :dark) == 41
 }
+
+test "each further degree of a miss adds haze" {
+  expect haze(0) == 0.0
+  for miss in 0..180 { expect haze(miss) < haze(miss + 1) }
+}

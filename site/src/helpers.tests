@@ -56,3 +56,13 @@ pub fn week_of(glimpses: Int, picks: [Hue]) -> Week {
 // On each evening, four picks are within 2° of the truth, one is 1° from the neighbor at 45°, and
 // one is as far from the lit colors as it can be.
 pub const mixed_picks: List<Hue> = [2, 358, 46, 1, 337, 0]
+
+// The diary's three kinds of week. The first is close until Thursday, and mostly guesses after it.
+pub fn fading_week() -> Week {
+  (early, late) = ([0, 10, 350, 5, 355, 15], [0, 112, 158, 202, 248, 292])
+  week_of(42, List<Hue>.filled_by(42, i => if i < 24 { early[i % 6] } else { late[i % 6] }))
+}
+
+pub fn swapping_week() -> Week { week_of(42, picks: [0, 10, 350, 45, 55, 35]) }
+
+pub fn exact_week() -> Week { week_of(42, picks: [0]) }

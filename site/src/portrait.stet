@@ -48,14 +48,16 @@ pub fn Keepsake.is_doubtful(self) -> Bool {
 pub fn Keepsake.pane(self) -> Pane {
   // No window looks like one cause while its room shows a larger chance for another.
   claim match result {
-    :lit(_) => @chances.blur >= max(@chances.swap, @chances.guess)
+    :sharp(_, _) => @chances.blur >= max(@chances.swap, @chances.guess)
     :swapped(_, _) => @chances.swap >= max(@chances.blur, @chances.guess)
     :blank => @chances.guess >= max(@chances.blur, @chances.swap)
-    :dark => false
+    :dark | :lit(_) => false
   }
 
+  claim if result is :sharp(shade, miss) { shade == @answer.picked and miss == @answer.miss() }
+
   match @fate() {
-    :blur => :lit(@answer.picked)
+    :blur => :sharp(@answer.picked, miss: @answer.miss())
     :swap => :swapped(own: @answer.truth(), borrowed: @answer.nearest_neighbor().hue)
     :guess => :blank
   }

@@ -8,7 +8,7 @@ test "each room keeps the pick, the neighbor's color or nothing" {
   rooms = portrait_of(picks.map(picked => answer_to([0, 180], picked))).rooms
   expect rooms[..6].map(room => room.fate()) == [:blur, :blur, :swap, :blur, :guess, :blur]
   expect rooms[..6].map(room => room.pane())
-    == [:lit(3), :lit(357), :swapped(0, 180), :lit(2), :blank, :lit(1)]
+    == [:sharp(3, 3), :sharp(357, 3), :swapped(0, 180), :sharp(2, 2), :blank, :sharp(1, 1)]
   expect not rooms.any(room => room.is_doubtful())
 }
 

@@ -82,13 +82,22 @@ fn part(cause: Cause, mix: ByCause<Int>, density: ByCause<F64>) -> F64 {
 // The memories that could have given the answers, with weights that add up to 1. There's always
 // one, since pure guessing can give any answers at all.
 fn weigh_memories(densities_by_blur: [List<ByCause<F64>>]) -> List<Memory> {
-  var memories = List<Memory>()
+  // A few hundred likelihoods would overflow if they were multiplied, so their logarithms are
+  // added, and the weights are measured against the largest. Pure guessing scores above 0.
+  var scores = List<(ByCause<Int>, Int, F64)>(), best = 0.0
   for mix in mixes() {
     for blur_index, all_densities in densities_by_blur {
-      var weight = starting_weight(mix)
-      for density in all_densities { weight *= likelihood(mix, density) }
-      if weight > 0.0 { memories.push(Memory { mix, blur_index, weight }) }
+      var score = starting_weight(mix).ln()
+      for density in all_densities { score += likelihood(mix, density).ln() }
+      scores.push((mix, blur_index, score))
+      best = max(best, score)
     }
+  }
+
+  var memories = List<Memory>()
+  for (mix, blur_index, score) in scores {
+    weight = (score - best).exp()
+    if weight > 0.0 { memories.push(Memory { mix, blur_index, weight }) }
   }
 
   total = memories.sum(memory => memory.weight)

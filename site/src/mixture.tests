@@ -21,7 +21,9 @@ fn chance_by_cause(given: Answer, blur: F64) -> [F64; 3] {
   ]
 }
 
-fn plain_fit(answers: [Answer]) -> PlainFit {
+// Each answer's chance is multiplied by `scale`, which changes no proportion, but keeps the weights
+// of many answers in range.
+fn plain_fit(answers: [Answer], scale: F64) -> PlainFit {
   var sums = PlainFit {
     chances: List.filled(answers.size, [0.0; 3]),
     weight_by_step: [[0.0; 21]; 3],
@@ -37,7 +39,7 @@ fn plain_fit(answers: [Answer]) -> PlainFit {
         joint =
           by_cause.map(chance => [0, 1, 2].map(cause => F64(mix[cause]) / 20.0 * chance[cause]))
         prior = if mix.count(twentieths => twentieths > 0) == 1 { 15.0 } else { 1.0 }
-        weight = prior * joint.sum(parts => parts.sum().ln()).exp()
+        weight = prior * joint.sum(parts => (parts.sum() * scale).ln()).exp()
         if weight == 0.0 { continue }
 
         total += weight
@@ -74,9 +76,26 @@ test "the estimate agrees with a plain one, on weeks with every size of crowd" (
 ) {
   set_time_limit(120s)
   player = Player { guesses: F64(guesses) / 10.0, swaps: F64(swaps) / 10.0, blur: F64(blur) }
-  answers = player.play(evenings * 6, seed).answers
+  expect_agreement(player.play(evenings * 6, seed).answers, scale: 1.0)
+}
+
+test "the estimate agrees with a plain one on ten weeks, however good or bad they are" {
+  set_time_limit(120s)
+  exact = Player {}
+  (early, late, scale) = each(
+    (exact, exact, 10.0),
+    (exact, Player { guesses: 1.0 }, 100.0),
+    (Player { guesses: 1.0 }, Player { guesses: 1.0 }, 360.0),
+    (Player { swaps: 0.2, guesses: 0.2, blur: 15.0 }, Player { blur: 40.0 }, 200.0),
+  )
+
+  weeks = List.filled_by(10, seed => (if seed < 5 { early } else { late }).play(42, seed))
+  expect_agreement(weeks.flat_map(played => played.answers), scale)
+}
+
+fn expect_agreement(answers: [Answer], scale: F64) {
   found = breakdown.of(answers) else panic("there are enough answers")
-  plain = plain_fit(answers)
+  plain = plain_fit(answers, scale)
 
   expect found.fit.blur_degrees.is_near(plain.blur_degrees, 0.000001)
   for index, cause in Cause.all {

@@ -1,0 +1,51 @@
+// The finished weeks, each under its own number.
+import ./week { Week }
+
+pub type Number = Int where it >= 1
+pub type Finished = Week where it.is_over()
+
+// What's stored under a number. An erased week leaves a mark, so that it can't be filed again.
+pub type Page = kept(Finished) | erased | damaged
+pub type Pages = Map<Number, Page>
+
+pub data Entry { key number: Number, week: Finished }
+
+// The entries are newest first, and no number is there twice.
+pub type Diary { pub readonly entries: List<Entry>, pub readonly damaged_count: Int }
+  claim every later in 0..@entries.size {
+    every earlier in 0..later { @entries[earlier].number > @entries[later].number }
+  }
+
+// `held` has the finished weeks of the game's own save, which may have no page yet.
+pub fn of(pages: Pages, held: Map<Number, Finished>) -> Diary {
+  claim every entry in result.entries { week_under(entry.number, pages, held) == entry.week }
+  claim every number: Number {
+    if week_under(number, pages, held) is some(found) {
+      result.entries.has(Entry { number, week: found })
+    }
+  }
+
+  numbers = Set.of(pages.keys() + held.keys())
+  var entries = List<Entry>()
+  for number in numbers {
+    if week_under(number, pages, held) is some(found) { entries.push(Entry { number, week: found }) }
+  }
+
+  entries.sort_by(entry => -Int(entry.number))
+  damaged_count = pages.count((number, page) => page is :damaged and not held.has(number))
+  Diary { entries, damaged_count }
+}
+
+pub fn week_under(number: Number, pages: Pages, held: Map<Number, Finished>) -> Finished? {
+  claim if pages.get(number) is some(:erased) { result is none }
+  claim if pages.get(number) is some(:kept(filed)) { result == filed }
+  claim if pages.get(number) is none | some(:damaged) { result == held.get(number) }
+
+  match pages.get(number) {
+    some(:kept(filed)) => filed
+    some(:erased) => none
+    some(:damaged) | none => held.get(number)
+  }
+}
+
+pub fn Diary.is_empty(self) -> Bool { @entries.is_empty() and @damaged_count == 0 }

@@ -12,6 +12,7 @@ import ./nightfall { Nightfall }
 import ./play { Play }
 import ./portrait
 import ./scene
+import ./shelf
 import ./welcome { Welcome }
 
 // Every scene is freshly dealt, and every question comes from a glimpse's throw of the die.
@@ -26,7 +27,9 @@ claim never uses causes.apportion except [breakdown.of, portrait.of]
 // A week's answers are only ever erased once the player has agreed to erase that very week.
 claim before game.start_over(_) { dialog.confirm returned true }
 claim before game.start_over(agreed) { new_week.agrees_to_erase(counted: agreed) returned true }
-claim never uses Storage.set except [game.start_over, game.save]
+claim never uses Storage.set except [
+  game.start_over, game.save_answer, game.start_next, game.settle, shelf.file
+]
 
 // Nothing is sent anywhere.
 claim never uses network

@@ -128,8 +128,7 @@ test "the method says what becomes of an interrupted glimpse" {
 test "a new week can be started from the ending" {
   tab = open_with(week_of(42, mixed_picks))
   tab.click("Start a new week")
-  tab.click("Erase and start")
-  expect tab.is_visible("Monday evening")
+  expect tab.is_visible("Monday evening") and tab.count(css("dialog")) == 0
 }
 
 test "the result is copied with Sunday on top, as in the picture" {

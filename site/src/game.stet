@@ -3,9 +3,12 @@ import storage
 
 import ./answer { Answer }
 import ./chance
+import ./diary { Diary }
 import ./hue { Hue }
 import ./portrait { Portrait }
+import ./save { Save }
 import ./scene { Question, Scene }
+import ./shelf
 import ./week { Evening, Week }
 
 const time_to_look_up = 800ms
@@ -24,9 +27,14 @@ pub type Phase =
 
 pub var phase = Phase.welcome
 
-live saved = storage.slot("week", Week(), on.outside_change: leave())
-pub live played: Week = @saved.value
+live saved = storage.slot("week", Save(), on.outside_change: leave())
+pub live played: Week = @saved.value.week()
 pub live is_save_unreadable: Bool = @saved.is_unreadable
+
+var pages = shelf.read()
+live other_tabs = storage.watch(shelf.prefix, on.outside_change: @pages = shelf.read())
+live held = @saved.value.held()
+pub live finished_weeks: Diary = diary.of(@pages, @held)
 
 // The wheel is turned for each question, so that a color can't be remembered as a place on it.
 pub var wheel_turn: Hue = 0
@@ -83,14 +91,15 @@ pub fn choose(shade: Hue) {
 pub fn confirm() {
   :asking(question, some(picked)) = @phase else return
   given = Answer { question, picked }
-  if save(given) { @phase = :revealed(given) } else { leave() }
+  if save_answer(given) { @phase = :revealed(given) } else { leave() }
 }
 
-fn save(given: Answer) -> Bool {
+fn save_answer(given: Answer) -> Bool {
   // What's saved is the question that's being put, with the color that was picked.
   proved require @phase == :asking(given.question, pick: given.picked)
 
-  @saved.change(it => it.record(given))
+  highest = shelf.highest_number()
+  @saved.change(it => it.record(given, highest))
 }
 
 pub fn move_on() {
@@ -99,10 +108,48 @@ pub fn move_on() {
 
 // Returns false, and erases nothing, if what's saved is no longer the week that was agreed to.
 pub fn start_over(agreed: Week) -> Bool {
-  if not @saved.change(it => it.erase(agreed)) { return false }
+  if not @saved.change(it => it.abandon(agreed)) { return false }
   glimpse.stop()
   begin()
   true
+}
+
+// Returns false, and changes nothing, if another tab has already begun the next week.
+pub fn start_next() -> Bool {
+  (highest, filed) = (shelf.highest_number(), shelf.read())
+  has_started = @saved.change(it => {
+    is_fresh = it.start_next(highest)
+    it.release(filed)
+    is_fresh
+  })
+
+  if has_started { begin() }
+  has_started
+}
+
+task keep_diary_in_step {
+  restart on @saved.value, @pages
+
+  if @saved.has_failed or not @saved.value.is_in_step(@pages) { file_weeks() }
+}
+
+fn file_weeks() {
+  settle()
+
+  // If a week were filed before its number was saved, a reload could file it under a second one.
+  if @saved.has_failed { return }
+  for number, finished in @saved.value.held() { shelf.file(number, finished) }
+  settle()
+}
+
+fn settle() {
+  (highest, filed) = (shelf.highest_number(), shelf.read())
+  @saved.change(it => {
+    it.give_number(highest)
+    it.release(filed)
+  })
+
+  @pages = filed
 }
 
 // Goes back to the first screen. Once another tab has played on, this one's scene is out of date.

@@ -162,7 +162,7 @@ test "an answer is added after those that another tab has given unheard" {
 }
 
 test "Cancel or Escape keeps the saved week, and a yes erases it" {
-  so_far = Player {}.play(each(14, 42), seed: 1)
+  so_far = Player {}.play(each(14, 41), seed: 1)
   tab = open_with(so_far)
   tab.click("Start a new week")
   if each(true, false) { tab.click("Cancel") } else { tab.press("escape") }

@@ -5,14 +5,18 @@ import ./week { Week }
 
 pub view NewWeekButton() {
   // Another tab may play on while the dialog is open. A yes is only to the answers that it counted,
-  // so the question is then put again.
+  // so the question is then put again. A finished week stays in the diary, and needs no question.
   action ask() {
     skip if running
 
     loop {
       counted = game.played
-      if not await agrees_to_erase(counted) { return }
-      if game.start_over(counted) { return }
+      if counted.is_over() {
+        if game.start_next() { return }
+      } else {
+        if not await agrees_to_erase(counted) { return }
+        if game.start_over(counted) { return }
+      }
     }
   }
 

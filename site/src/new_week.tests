@@ -1,18 +1,24 @@
 import json
-import test_tabs { wait }
+import test_tabs { BrowserTab, wait }
 
 import ./helpers { week_of }
-import ./page_helpers { answer_by_keys, open_with, saved_week, watch }
+import ./page_helpers { answer_by_keys, filed_weeks, open_with, saved_week, watch }
 
 with test_tabs
 
 type Answers = Int where 2 <= it <= 42
+type Unfinished = Int where 2 <= it <= 41
 
 // Another tab's week may have as many answers as this one's, and still be a different week.
 type Move = yes | no | other_tab_saves(answers: Answers, is_same_week: Bool, is_heard: Bool)
 
+fn expect_moved_on(tab: BrowserTab, finished: Week) {
+  expect saved_week(tab).answers.is_empty() and tab.is_visible("Monday evening")
+  expect filed_weeks(tab).last()?.1 == finished
+}
+
 test "a yes erases just the week that its question counted, whatever another tab does" (
-  first: Answers,
+  first: Unfinished,
   moves: [Move; 5],
 ) {
   set_time_limit(300s)
@@ -34,6 +40,8 @@ test "a yes erases just the week that its question counted, whatever another tab
         tab.click("Cancel")
         wait(1s)
         tab.click("Start a new week")
+        if known.is_over() { known = saved }
+        if known.is_over() { return expect_moved_on(tab, saved) }
         counted = known
       }
       :yes => {
@@ -43,6 +51,7 @@ test "a yes erases just the week that its question counted, whatever another tab
           return
         }
 
+        if saved.is_over() { return expect_moved_on(tab, saved) }
         (counted, known) = (saved, saved)
       }
     }

@@ -2,7 +2,9 @@
 import json
 import test_tabs { BrowserTab, css, open_blank_tab, open_tab, wait }
 
+import ./helpers { week_of }
 import ./hue { Hue }
+import ./save { Save }
 import ./scene { Light }
 import ./week { Week }
 
@@ -104,4 +106,38 @@ pub fn answer_by_keys(tab: BrowserTab) {
   tab.press("right")
   tab.press("enter")
   wait(1s)
+}
+
+// The weeks that have a page in storage, oldest first.
+pub fn filed_weeks(tab: BrowserTab) -> List<(Int, Week)> {
+  var weeks = List<(Int, Week)>()
+  for number in 1..=40 {
+    text = tab.stored(:local, "diary/{number}") else continue
+    if json.try_decode<Week>(text) is some(found) { weeks.push((number, found)) }
+  }
+
+  weeks
+}
+
+// Saves all of a week but its last answer, as another tab would, and then gives that one here. Its
+// scene is dealt at random, so this doesn't suit a test that needs the week's exact shares.
+pub fn finish_by_hand(tab: BrowserTab) {
+  store_answers(tab, week_of(41, picks: [0]))
+  give_last_answer(tab)
+}
+
+pub fn give_last_answer(tab: BrowserTab) {
+  wait(1s)
+  tab.click("Carry on with Sunday")
+  wait(1s)
+  tab.click("Look up")
+  wait(4s)
+  answer_by_keys(tab)
+}
+
+// Adds a week's answers to the save, whose own week must be empty, as another tab would.
+pub fn store_answers(tab: BrowserTab, played: Week, is_heard: Bool = true) {
+  var saved = json.decode_saved<Save>(tab.stored(:local, "week") else "\{}")
+  for given in played.answers { expect saved.record(given, 0) }
+  tab.store(:local, "week", json.encode(saved), is_heard: is_heard)
 }

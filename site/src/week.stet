@@ -32,7 +32,7 @@ pub type Week { pub readonly answers: List<Answer> = [] }
   claim @answers.size <= glimpse_count
   claim every i in 0..@answers.size { fits(@answers[i], i) }
 
-pub Week is Json
+pub Week is Json { is_saved = true }
 
 fn fits(answer: Answer, glimpse: Int) -> Bool {
   0 <= glimpse < glimpse_count and answer.question.scene.lights.size == evening_of(glimpse).crowd

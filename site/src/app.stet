@@ -4,10 +4,11 @@ import widgets/toasts
 import ./breakdown
 import ./causes
 import ./chance
+import ./diary_screen { DiaryButton, DiaryScreen }
 import ./ending { Ending }
 import ./game
 import ./mixture
-import ./new_week
+import ./new_week { NewWeekButton }
 import ./nightfall { Nightfall }
 import ./play { Play }
 import ./portrait
@@ -37,8 +38,10 @@ claim never uses network
 view Page() {
   // Holding Enter or Space down would otherwise press each button as it appeared.
   <main on.keydown={if event.repeat and event.key is "Enter" | " " { event.prevent_default() }}>
-    if game.ending is some(kept) {
-      <Ending kept={kept}/>
+    if diary_screen.is_open {
+      <DiaryScreen/>
+    } else if game.ending is some(kept) {
+      <Ending kept={kept} title="The building you remember"><DiaryButton/><NewWeekButton/></Ending>
     } else {
       match game.phase {
         :welcome => <Welcome/>

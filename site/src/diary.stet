@@ -1,4 +1,5 @@
 // The finished weeks, each under its own number.
+import ./portrait { Portrait }
 import ./week { Week }
 
 pub type Number = Int where it >= 1
@@ -49,3 +50,19 @@ pub fn week_under(number: Number, pages: Pages, held: Map<Number, Finished>) -> 
 }
 
 pub fn Diary.is_empty(self) -> Bool { @entries.is_empty() and @damaged_count == 0 }
+
+pub data Picture { key number: Number, kept: Portrait }
+
+// Each week's final picture, which is made from its own answers alone.
+pub fn Diary.pictures(self) -> List<Picture> {
+  claim result.size == @entries.size
+  claim every i, entry in @entries {
+    result[i].number == entry.number
+      and result[i].kept.rooms.map(room => room.answer) == entry.week.answers
+  }
+
+  @entries.map(entry => Picture {
+    number: entry.number,
+    kept: portrait.of(entry.week.answers) else panic("a finished week has enough answers"),
+  })
+}

@@ -8,7 +8,6 @@ import ./facade { Pane }
 import ./ledger { Shares }
 import ./method { Method }
 import ./misses { Misses }
-import ./new_week { NewWeekButton }
 import ./portrait { Portrait }
 import ./postcard
 import ./scene { Room }
@@ -22,7 +21,8 @@ table Topic | title: Str {
   method    | "Method"
 }
 
-pub view Ending(kept: Portrait) {
+// `children` are the buttons that lead away from it.
+pub view Ending(kept: Portrait, title: Str, children: view()) {
   var shows_truth = false
   var topic = Topic.shares
   var visited: Room = 0
@@ -49,7 +49,7 @@ pub view Ending(kept: Portrait) {
       </Building>
     }
     <div>
-      <h2 tabindex="-1" autofocus>"The building you remember"</h2>
+      <h2 tabindex="-1" autofocus>{title}</h2>
       <p class="lead muted">"Each room is an answer. Choose one to see it again."</p>
     </div>
     <div>
@@ -85,7 +85,7 @@ pub view Ending(kept: Portrait) {
     </tabs.Panel>
     <footer>
       <button class="copy" on.click={copy_result(kept)}>"Copy my result"</button>
-      <NewWeekButton/>
+      children()
     </footer>
   </Stage>
 }

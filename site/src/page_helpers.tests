@@ -119,8 +119,7 @@ pub fn filed_weeks(tab: BrowserTab) -> List<(Int, Week)> {
   weeks
 }
 
-// Saves all of a week but its last answer, as another tab would, and then gives that one here. Its
-// scene is dealt at random, so this doesn't suit a test that needs the week's exact shares.
+// Saves all of a week but its last answer, as another tab would, and then gives that one here.
 pub fn finish_by_hand(tab: BrowserTab) {
   store_answers(tab, week_of(41, picks: [0]))
   give_last_answer(tab)
@@ -140,4 +139,29 @@ pub fn store_answers(tab: BrowserTab, played: Week, is_heard: Bool = true) {
   var saved = json.decode_saved<Save>(tab.stored(:local, "week") else "\{}")
   for given in played.answers { expect saved.record(given, 0) }
   tab.store(:local, "week", json.encode(saved), is_heard: is_heard)
+}
+
+// Opens the page after these weeks have been played in turn. Only the last may be unfinished.
+pub fn open_after(weeks: [Week]) -> BrowserTab {
+  tab = open_with(weeks[0])
+  for played in weeks[1..] {
+    wait(1s)
+    tab.click("Start a new week")
+    store_answers(tab, played)
+  }
+
+  wait(1s)
+  tab
+}
+
+// The three percentages that a selector finds, as in "60/0/40".
+pub fn shares_in(tab: BrowserTab, selector: Str) -> Text {
+  tab.texts(css(selector)).join("/").replace("%", "")
+}
+
+// What the diary lists, as in "Week 1: 60/0/40".
+pub fn listed_weeks(tab: BrowserTab) -> List<Text> {
+  tab.texts(css(".cards .open")).map(name => {
+    "{name}: {shares_in(tab, "[data-week='{name.replace("Week ", "")}'] b")}"
+  })
 }

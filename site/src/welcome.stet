@@ -1,6 +1,7 @@
 // The first screen, where the building acts out the game.
 import ./building { Building, Outline }
 import ./chance
+import ./diary_screen { DiaryButton }
 import ./facade
 import ./game
 import ./new_week { NewWeekButton }
@@ -57,5 +58,6 @@ pub view Welcome() {
       </button>
       <NewWeekButton/>
     }
+    <DiaryButton/>
   </Stage>
 }

@@ -1,0 +1,55 @@
+// The diary's weeks, each with a small picture of its building.
+import ./causes { Cause }
+import ./diary { Number, Picture }
+import ./facade { pane_height, pane_width }
+import ./hue
+import ./ledger { Key }
+import ./portrait { Portrait }
+
+pub view WeekList(pictures: [Picture], focused: Number?, on.open: Number) {
+  if pictures.is_empty() { <p class="muted">"Finish a week, and it'll be here."</p> }
+  <ul class="cards">
+    for picture in pictures {
+      <li data-week={picture.number}>
+        <Miniature kept={picture.kept}/>
+        <button
+          class="plain open"
+          autofocus={picture.number == focused}
+          on.click={on.open(picture.number)}
+        >
+          "Week {picture.number}"
+        </button>
+        <ul class="figures">
+          for cause in Cause.all {
+            <li>
+              <Key cause={cause}/>
+              <span>
+                <b>"{picture.kept.breakdown.percent.of(cause)}%"</b>
+                " {cause.title.lower_ascii()}"
+              </span>
+            </li>
+          }
+        </ul>
+      </li>
+    }
+  </ul>
+}
+
+// It has no glow or haze, since a long diary would need thousands of filters.
+view Miniature(kept: Portrait) {
+  <svg class="miniature" viewBox="62 84 476 460" aria-hidden="true">
+    for room, keepsake in kept.rooms key room {
+      (x, y) = (facade.left_of(room), facade.top_of(room))
+      pane = "M{x} {y}h{pane_width}v{pane_height}H{x}Z"
+      match keepsake.pane() {
+        :lit(shade) | :sharp(shade, _) => <path class="sharp" d={pane} fill="{hue.color(shade)}"/>
+        :swapped(own, borrowed) => {
+          corner = "M{x + pane_width} {y + 10}V{y + pane_height}h-36Z"
+          <path class="swapped" d={pane} fill="{hue.color(borrowed)}"/>
+          <path class="corner" d={corner} fill="{hue.color(own)}"/>
+        }
+        :blank | :dark => <path class="blank" d={pane}/>
+      }
+    }
+  </svg>
+}

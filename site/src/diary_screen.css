@@ -13,3 +13,15 @@ h1 { font-size: clamp(1.85rem, 4vw, 2.6rem); outline: none }
 h2 { font-size: 1.5rem }
 
 section { display: grid; gap: 0.8rem }
+
+.by-crowd, .together {
+  padding: clamp(0.75rem, 2.5vw, 1.5rem);
+  border: 1px solid var(--line);
+  border-radius: 1.25rem;
+  background: linear-gradient(#11152b, #1a1f44);
+}
+
+@media (min-width: 1000px) {
+  .diary { grid-template-columns: minmax(0, 1fr) 24rem }
+  .diary > :not(.by-crowd, .together) { grid-column: 1 / -1 }
+}

@@ -1,7 +1,10 @@
 // The diary, which is laid over the game, and leaves the week in progress as it is.
+import ./crowd_chart { CrowdChart }
+import ./crowding { Summary }
 import ./diary { Number }
 import ./ending { Ending }
 import ./game
+import ./ledger { Shares }
 import ./week_list { WeekList }
 
 pub var is_open = false
@@ -18,7 +21,8 @@ pub view DiaryScreen() {
   // The focus goes back to this week's button.
   var last_opened: Number? = none
 
-  // This is kept here, so that it isn't worked out again after a look at one week.
+  // These are kept here, so that they aren't worked out again after a look at one week.
+  live summary = crowding.summarize(game.finished_weeks)
   live pictures = game.finished_weeks.pictures()
 
   if @pictures.first_where(picture => picture.number == @opened) is some(picture) {
@@ -31,10 +35,30 @@ pub view DiaryScreen() {
         <button class="quiet" on.click={@is_open = false}>"Back"</button>
         <h1 tabindex="-1" autofocus={@last_opened is none}>"My diary"</h1>
       </header>
+      if @summary is some(summary) { <Totals summary={summary} listed={@pictures.size}/> }
       <section class="weeks" aria-labelledby="my-weeks">
         <h2 id="my-weeks">"My weeks"</h2>
         <WeekList pictures={@pictures} focused={@last_opened} on.open={@opened = value}/>
       </section>
     </div>
   }
+}
+
+view Totals(summary: Summary, listed: Int) {
+  if listed > summary.week_count {
+    <p class="limit muted">
+      "By crowd and All together use the newest ten of your {listed} weeks."
+    </p>
+  }
+  <section class="by-crowd" aria-labelledby="by-crowd">
+    <h2 id="by-crowd">"By crowd"</h2>
+    <CrowdChart summary={summary}/>
+  </section>
+  <section class="together" aria-labelledby="together">
+    <h2 id="together">"All together"</h2>
+    <p class="count muted">
+      "{summary.week_count.with_noun("week", "weeks")}, {summary.pooled.fit.chances.size} answers"
+    </p>
+    <Shares found={summary.pooled}/>
+  </section>
 }

@@ -6,6 +6,8 @@ h2 { font-size: clamp(1.5rem, 2.4vw, 1.9rem); outline: none }
 .tally svg { width: clamp(1.5rem, 7vw, 2.1rem) }
 .note { margin-top: 0.5rem; font-size: 0.8rem; line-height: 1.35 }
 
+.pointer { margin-top: 0.5rem; font-size: 0.85rem; line-height: 1.35 }
+
 .segmented { display: grid; grid-template-columns: 1fr 1fr; width: 100%; background: #161a30 }
 .segmented button { color: var(--dim) }
 .segmented [aria-pressed="true"] { background: var(--trim); color: var(--moonlight) }

@@ -77,7 +77,12 @@ pub view Ending(kept: Portrait, title: Str, children: view()) {
     </tabs.Tabs>
     <tabs.Panel id="topics" class="topic">
       match @topic {
-        :shares => <Shares found={kept.breakdown}/>
+        :shares => {
+          <Shares found={kept.breakdown}/>
+          <p class="pointer muted">
+            "These pool every evening. Your diary shows what the crowd did to your memory."
+          </p>
+        }
         :room => <Visit room={@visited} kept={kept.rooms[@visited]}/>
         :misses => <Misses kept={kept}/>
         :method => <Method/>

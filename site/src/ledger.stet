@@ -26,11 +26,7 @@ pub view Ledger(answers: [Answer]) {
 
 pub view Shares(found: Breakdown) {
   <h3>"Where your {found.fit.chances.size} answers came from"</h3>
-  <div class="bar" aria-hidden="true">
-    for cause in Cause.all {
-      <span class="cause-{cause.name}" style.width="{found.percent.of(cause)}%"></span>
-    }
-  </div>
+  <Bar found={found}/>
   <ul class="shares">
     for cause in Cause.all {
       range = found.range(cause)
@@ -43,6 +39,14 @@ pub view Shares(found: Breakdown) {
       </li>
     }
   </ul>
+}
+
+pub view Bar(found: Breakdown) {
+  <div class="bar" aria-hidden="true">
+    for cause in Cause.all {
+      <span class="cause-{cause.name}" style.width="{found.percent.of(cause)}%"></span>
+    }
+  </div>
 }
 
 // A little window that stands for a cause.

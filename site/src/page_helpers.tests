@@ -165,3 +165,16 @@ pub fn listed_weeks(tab: BrowserTab) -> List<Text> {
     "{name}: {shares_in(tab, "[data-week='{name.replace("Week ", "")}'] b")}"
   })
 }
+
+// Each row of the diary's chart, as in "Mon–Thu (2 to 5 residents, 24 answers): 100/0/0".
+pub fn crowd_rows(tab: BrowserTab) -> List<Text> {
+  (names, sizes) = (tab.texts(css(".crowds h3")), tab.texts(css(".about small")))
+  List.filled_by(names.size, i => {
+    "{names[i]} ({sizes[i]}): {shares_in(tab, ".crowds > li:nth-child({i + 1}) strong")}"
+  })
+}
+
+// The diary's pooled shares, as in "2 weeks, 84 answers: 55/21/24".
+pub fn all_together(tab: BrowserTab) -> Text {
+  "{tab.texts(css(".together .count")).join("")}: {shares_in(tab, ".together strong")}"
+}

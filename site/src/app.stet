@@ -28,8 +28,10 @@ claim never uses causes.apportion except [breakdown.of, portrait.of]
 // A week's answers are only ever erased once the player has agreed to erase that very week.
 claim before game.start_over(_) { dialog.confirm returned true }
 claim before game.start_over(agreed) { new_week.agrees_to_erase(counted: agreed) returned true }
+claim before game.erase_week(number) { diary_screen.agrees_to_erase(number) returned true }
+claim never uses shelf.erase except [game.erase_week]
 claim never uses Storage.set except [
-  game.start_over, game.save_answer, game.start_next, game.settle, shelf.file
+  game.start_over, game.save_answer, game.start_next, game.settle, shelf.file, shelf.erase
 ]
 
 // Nothing is sent anywhere.

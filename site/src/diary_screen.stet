@@ -1,4 +1,7 @@
 // The diary, which is laid over the game, and leaves the week in progress as it is.
+import widgets/dialog
+import widgets/toasts
+
 import ./crowd_chart { CrowdChart }
 import ./crowding { Summary }
 import ./diary { Number }
@@ -38,7 +41,12 @@ pub view DiaryScreen() {
       if @summary is some(summary) { <Totals summary={summary} listed={@pictures.size}/> }
       <section class="weeks" aria-labelledby="my-weeks">
         <h2 id="my-weeks">"My weeks"</h2>
-        <WeekList pictures={@pictures} focused={@last_opened} on.open={@opened = value}/>
+        <WeekList
+          pictures={@pictures}
+          focused={@last_opened}
+          on.open={@opened = value}
+          on.erase={ask_to_erase(value)}
+        />
       </section>
     </div>
   }
@@ -61,4 +69,24 @@ view Totals(summary: Summary, listed: Int) {
     </p>
     <Shares found={summary.pooled}/>
   </section>
+}
+
+action ask_to_erase(number: Number) {
+  skip if running
+
+  if not await agrees_to_erase(number) { return }
+  is_just_finished = game.week_number == number
+  if not game.erase_week(number) {
+    toasts.show("Week {number} couldn't be erased, since storage is full.", kind: :error)
+  } else if is_just_finished {
+    @is_open = false
+  }
+}
+
+pub fn agrees_to_erase(number: Number) -> Bool {
+  claim if result { dialog.confirm returned true }
+  claim before dialog.confirm(title) { title == "Erase Week {number}?" }
+
+  detail = "Its 42 answers leave your diary for good."
+  await dialog.confirm("Erase Week {number}?", detail, accept: "Erase it", is_destructive: true)
 }

@@ -3,7 +3,7 @@ import storage
 
 import ./answer { Answer }
 import ./chance
-import ./diary { Diary }
+import ./diary { Diary, Number }
 import ./hue { Hue }
 import ./portrait { Portrait }
 import ./save { Save }
@@ -29,6 +29,7 @@ pub var phase = Phase.welcome
 
 live saved = storage.slot("week", Save(), on.outside_change: leave())
 pub live played: Week = @saved.value.week()
+pub live week_number: Number? = @saved.value.number()
 pub live is_save_unreadable: Bool = @saved.is_unreadable
 
 var pages = shelf.read()
@@ -127,13 +128,23 @@ pub fn start_next() -> Bool {
   has_started
 }
 
+// Returns false, and erases nothing, if that can't be saved.
+pub fn erase_week(number: Number) -> Bool {
+  if not shelf.erase(number) { return false }
+  @pages = shelf.read()
+  catch_up()
+  true
+}
+
 task keep_diary_in_step {
   restart on @saved.value, @pages
 
-  if @saved.has_failed or not @saved.value.is_in_step(@pages) { file_weeks() }
+  catch_up()
 }
 
-fn file_weeks() {
+// Files the finished weeks that have no page, and lets go of those that have.
+fn catch_up() {
+  if not @saved.has_failed and @saved.value.is_in_step(@pages) { return }
   settle()
 
   // If a week were filed before its number was saved, a reload could file it under a second one.
@@ -143,6 +154,7 @@ fn file_weeks() {
 }
 
 fn settle() {
+  was_over = @played.is_over()
   (highest, filed) = (shelf.highest_number(), shelf.read())
   @saved.change(it => {
     it.give_number(highest)
@@ -150,6 +162,7 @@ fn settle() {
   })
 
   @pages = filed
+  if was_over and not @played.is_over() { leave() }
 }
 
 // Goes back to the first screen. Once another tab has played on, this one's scene is out of date.

@@ -36,3 +36,6 @@ fn parse_page(text: Str) -> Page {
 pub fn file(number: Number, finished: Finished) {
   _ = Storage.set_if_unchanged(:local, key_of(number), none, json.encode<Week>(finished))
 }
+
+// Returns false, and changes nothing, if there's no room.
+pub fn erase(number: Number) -> Bool { Storage.set(:local, key_of(number), erased_mark) }

@@ -5,6 +5,7 @@
   margin: 0;
   padding: 0;
   list-style: none;
+  outline: none;
 }
 
 .cards > li {
@@ -29,6 +30,7 @@
 /* A press anywhere on the card opens its week. */
 .open { position: static; justify-self: start; font: 1.2rem var(--font-heading); white-space: nowrap }
 .open::after { content: ""; position: absolute; inset: 0 }
+.erase { position: relative }
 
 .figures { grid-column: 2 / -1; margin: 0; padding: 0; color: var(--dim); font-size: 0.85rem; list-style: none }
 .figures li { display: flex; align-items: center; gap: 0.4rem; margin: 0 }

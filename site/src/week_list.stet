@@ -6,9 +6,9 @@ import ./hue
 import ./ledger { Key }
 import ./portrait { Portrait }
 
-pub view WeekList(pictures: [Picture], focused: Number?, on.open: Number) {
+pub view WeekList(pictures: [Picture], focused: Number?, on.open: Number, on.erase: Number) {
   if pictures.is_empty() { <p class="muted">"Finish a week, and it'll be here."</p> }
-  <ul class="cards">
+  <ul class="cards" tabindex="-1">
     for picture in pictures {
       <li data-week={picture.number}>
         <Miniature kept={picture.kept}/>
@@ -18,6 +18,13 @@ pub view WeekList(pictures: [Picture], focused: Number?, on.open: Number) {
           on.click={on.open(picture.number)}
         >
           "Week {picture.number}"
+        </button>
+        <button
+          class="quiet small erase"
+          aria-label="Erase Week {picture.number}"
+          on.click={on.erase(picture.number)}
+        >
+          "Erase"
         </button>
         <ul class="figures">
           for cause in Cause.all {

@@ -23,5 +23,5 @@ section { display: grid; gap: 0.8rem }
 
 @media (min-width: 1000px) {
   .diary { grid-template-columns: minmax(0, 1fr) 24rem }
-  .diary > :not(.by-crowd, .together) { grid-column: 1 / -1 }
+  header, .limit, .weeks, .diary :global(.notice) { grid-column: 1 / -1 }
 }

@@ -8,6 +8,7 @@ import ./diary { Number }
 import ./ending { Ending }
 import ./game
 import ./ledger { Shares }
+import ./notice { Notice, StorageNotice }
 import ./week_list { WeekList }
 
 pub var is_open = false
@@ -38,6 +39,16 @@ pub view DiaryScreen() {
         <button class="quiet" on.click={@is_open = false}>"Back"</button>
         <h1 tabindex="-1" autofocus={@last_opened is none}>"My diary"</h1>
       </header>
+      <StorageNotice/>
+      match game.finished_weeks.damaged_count {
+        0 => {}
+        1 => <Notice>"A week couldn't be read. It's been set aside, and doesn't count."</Notice>
+        count => {
+          <Notice>
+            "{count} weeks couldn't be read. They've been set aside, and don't count."
+          </Notice>
+        }
+      }
       if @summary is some(summary) { <Totals summary={summary} listed={@pictures.size}/> }
       <section class="weeks" aria-labelledby="my-weeks">
         <h2 id="my-weeks">"My weeks"</h2>

@@ -8,6 +8,7 @@ import ./facade { Pane }
 import ./ledger { Shares }
 import ./method { Method }
 import ./misses { Misses }
+import ./notice { StorageNotice }
 import ./portrait { Portrait }
 import ./postcard
 import ./scene { Room }
@@ -52,6 +53,7 @@ pub view Ending(kept: Portrait, title: Str, children: view()) {
       <h2 tabindex="-1" autofocus>{title}</h2>
       <p class="lead muted">"Each room is an answer. Choose one to see it again."</p>
     </div>
+    <StorageNotice/>
     <div>
       <Tally kept={kept}/>
       <p class="note muted">

@@ -3,7 +3,7 @@ import storage
 
 import ./answer { Answer }
 import ./chance
-import ./diary { Diary, Number }
+import ./diary { Diary, Number, Pages }
 import ./hue { Hue }
 import ./portrait { Portrait }
 import ./save { Save }
@@ -36,6 +36,9 @@ var pages = shelf.read()
 live other_tabs = storage.watch(shelf.prefix, on.outside_change: @pages = shelf.read())
 live held = @saved.value.held()
 pub live finished_weeks: Diary = diary.of(@pages, @held)
+
+var has_filing_failed = false
+pub live is_storage_full: Bool = @saved.has_failed or @has_filing_failed
 
 // The wheel is turned for each question, so that a color can't be remembered as a place on it.
 pub var wheel_turn: Hue = 0
@@ -130,9 +133,25 @@ pub fn start_next() -> Bool {
 
 // Returns false, and erases nothing, if that can't be saved.
 pub fn erase_week(number: Number) -> Bool {
-  if not shelf.erase(number) { return false }
+  if not shelf.erase(number) and not erase_unfiled(number) { return false }
   @pages = shelf.read()
   catch_up()
+  true
+}
+
+// Full storage has no room for a mark under a new key, until the week has left the save.
+fn erase_unfiled(number: Number) -> Bool {
+  var filed = shelf.read()
+  if filed.has(number) { return false }
+  filed[number] = :erased
+  unchanged = settle(filed)
+  if @saved.has_failed {
+    @saved.set(unchanged)
+    return false
+  }
+
+  // The save's own count keeps the number from being used again, even if this fails.
+  _ = shelf.erase(number)
   true
 }
 
@@ -144,25 +163,31 @@ task keep_diary_in_step {
 
 // Files the finished weeks that have no page, and lets go of those that have.
 fn catch_up() {
+  @has_filing_failed = false
   if not @saved.has_failed and @saved.value.is_in_step(@pages) { return }
-  settle()
+  @pages = shelf.read()
+  _ = settle(@pages)
 
   // If a week were filed before its number was saved, a reload could file it under a second one.
   if @saved.has_failed { return }
   for number, finished in @saved.value.held() { shelf.file(number, finished) }
-  settle()
+  @pages = shelf.read()
+  _ = settle(@pages)
+  @has_filing_failed = @saved.value.held().any((number, _) => not @pages.has(number))
 }
 
-fn settle() {
-  was_over = @played.is_over()
-  (highest, filed) = (shelf.highest_number(), shelf.read())
-  @saved.change(it => {
+// Brings the save into step with these pages, and returns it as it was.
+fn settle(take filed: Pages) -> Save {
+  highest = shelf.highest_number()
+  earlier = @saved.change(it => {
+    found = copy it
     it.give_number(highest)
     it.release(filed)
+    found
   })
 
-  @pages = filed
-  if was_over and not @played.is_over() { leave() }
+  if earlier.week().is_over() and not @played.is_over() { leave() }
+  earlier
 }
 
 // Goes back to the first screen. Once another tab has played on, this one's scene is out of date.

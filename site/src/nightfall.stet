@@ -5,6 +5,7 @@ import ./facade
 import ./game
 import ./ledger { Ledger }
 import ./new_week { NewWeekButton }
+import ./notice { StorageNotice }
 import ./progress { Progress }
 import ./scene { Light }
 import ./stage { Stage }
@@ -46,6 +47,7 @@ pub view Nightfall(played: Week, tomorrow: Evening) {
       }
     </ol>
     <Ledger answers={played.answers}/>
+    <StorageNotice/>
     <button class="primary" autofocus on.click={game.begin()}>"On to {tomorrow.title}"</button>
     <NewWeekButton/>
   </Stage>

@@ -9,8 +9,6 @@ ol {
 
 li::marker { color: var(--dim); font-family: var(--font-heading) }
 
-.notice { padding-inline-start: 0.75rem; border-inline-start: 3px solid var(--blur); font-size: 0.9rem }
-
 small { font-size: 0.8rem; text-align: center }
 
 @media (orientation: portrait), (max-width: 560px) {

@@ -5,6 +5,7 @@ import ./diary_screen { DiaryButton }
 import ./facade
 import ./game
 import ./new_week { NewWeekButton }
+import ./notice { Notice, StorageNotice }
 import ./stage { Stage }
 
 pub view Welcome() {
@@ -44,11 +45,10 @@ pub view Welcome() {
       "When you miss, was the memory blurred, borrowed from a neighbor, or never there at all? "
       "By Sunday you'll see the building as your memory keeps it."
     </p>
+    <StorageNotice/>
     if game.played.answers.is_empty() {
       if game.is_save_unreadable {
-        <p class="notice" role="status">
-          "Your saved week couldn't be read, so this one starts afresh."
-        </p>
+        <Notice>"Your saved week couldn't be read, so this one starts afresh."</Notice>
       }
       <button class="primary" autofocus on.click={game.begin()}>"Begin on Monday"</button>
       <small class="muted">"It takes about five minutes, and needs full color vision."</small>

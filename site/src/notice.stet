@@ -1,0 +1,13 @@
+import ./game
+
+// Something that has gone wrong with what's saved.
+pub view Notice(children: view()) { <p class="notice" role="status">children()</p> }
+
+pub view StorageNotice() {
+  if game.is_storage_full {
+    <Notice>
+      "This browser's storage is full, or turned off. You can play on, but new answers may not "
+      "be kept. Erasing a week from your diary makes room."
+    </Notice>
+  }
+}

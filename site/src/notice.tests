@@ -1,0 +1,107 @@
+import json
+import test_tabs { BrowserTab, css, open_blank_tab, open_tab, wait }
+
+import ./helpers { exact_week, fading_week, swapping_week, week_of }
+import ./page_helpers {
+  all_together, answer_by_keys, filed_weeks, finish_by_hand, give_last_answer, listed_weeks,
+  open_after, open_with, saved_week,
+}
+
+with test_tabs
+
+fn says(tab: BrowserTab, words: Str) -> Bool {
+  tab.texts(css(".notice")).any(text => text.contains(words))
+}
+
+fn numbers_filed(tab: BrowserTab) -> List<Int> { filed_weeks(tab).map(filed => filed.0) }
+
+test "a damaged week is set aside and kept, and the others still count" {
+  (f, s) = (fading_week(), swapping_week())
+  tab = open_after([f, s, f, week_of(1, picks: [0])])
+  text = json.encode(s)
+  damaged = each(
+    text.replace(`"picked":55`, `"picked":900`),
+    text.first_bytes(500),
+    json.encode(week_of(41, picks: [0])),
+    "",
+  )
+
+  tab.store(:local, "diary/2", damaged)
+  if each(true, false) { tab.reload() }
+  tab.click("My diary")
+  expect says(tab, "A week couldn't be read.")
+  expect listed_weeks(tab) == ["Week 3: 60/0/40", "Week 1: 60/0/40"]
+  expect all_together(tab) == "2 weeks, 84 answers: 60/0/40"
+
+  for button in ["Back", "Start a new week", "Erase and start"] { tab.click(button) }
+  finish_by_hand(tab)
+  for button in ["Next", "My diary"] { tab.click(button) }
+  expect tab.texts(css(".cards .open")) == ["Week 4", "Week 3", "Week 1"]
+  expect tab.stored(:local, "diary/2") == damaged
+}
+
+test "a diary whose every week is damaged still opens, and says so" {
+  tab = open_after([fading_week(), exact_week(), week_of(1, picks: [0])])
+  for key in ["diary/1", "diary/2"] { tab.store(:local, key, "damaged") }
+  tab.click("My diary")
+  expect says(tab, "2 weeks couldn't be read.") and listed_weeks(tab).is_empty()
+}
+
+test "a week whose page is damaged while it's on show isn't lost by moving on" {
+  tab = open_with(fading_week())
+  tab.store(:local, "diary/1", "damaged")
+  tab.click("Start a new week")
+  tab.reload()
+  tab.click("My diary")
+  expect listed_weeks(tab) == ["Week 1: 60/0/40"] and tab.stored(:local, "diary/1") == "damaged"
+}
+
+test "a week that's finished while storage is full is listed, and is filed once there's room" {
+  tab = open_after([fading_week(), week_of(41, picks: [0])])
+  expect not says(tab, "storage is full")
+  tab.set_storage_full(true)
+  give_last_answer(tab)
+  tab.click("Next")
+  expect says(tab, "storage is full") and saved_week(tab).answers.size == 41
+  tab.click("My diary")
+  expect says(tab, "storage is full") and listed_weeks(tab).size == 2
+
+  for button in ["Back", "Start a new week", "Look up"] {
+    wait(1s)
+    tab.click(button)
+  }
+
+  wait(4s)
+  tab.set_storage_full(false)
+  answer_by_keys(tab)
+  tab.reload()
+  expect numbers_filed(tab) == [1, 2] and saved_week(tab).answers.size == 1
+  expect not says(tab, "storage is full")
+}
+
+test "a last answer that couldn't be saved is asked for again, and its week is filed once" {
+  tab = open_with(week_of(41, picks: [0]))
+  tab.set_storage_full(true)
+  give_last_answer(tab)
+  tab.set_storage_full(false)
+  tab.reload()
+  give_last_answer(tab)
+  expect filed_weeks(tab) == [(1, saved_week(tab))]
+}
+
+test "an old save that there's no room to file outlasts a new week, and an erasure that fails" {
+  tab = open_blank_tab()
+  tab.store(:local, "week", json.encode(fading_week()))
+  tab.set_storage_full(true)
+  tab.visit("/")
+  expect says(tab, "storage is full")
+  for button in ["My diary", "Erase Week 1", "Erase it"] { tab.click(button) }
+  expect tab.is_visible("Week 1 couldn't be erased, since storage is full.")
+  expect listed_weeks(tab) == ["Week 1: 60/0/40"]
+
+  for button in ["Back", "Start a new week"] { tab.click(button) }
+  expect tab.is_visible("Monday evening")
+  tab.set_storage_full(false)
+  tab.reload()
+  expect filed_weeks(tab) == [(1, fading_week())]
+}

@@ -31,8 +31,15 @@ claim before game.start_over(agreed) { new_week.agrees_to_erase(counted: agreed)
 claim before game.erase_week(number) { diary_screen.agrees_to_erase(number) returned true }
 claim never uses shelf.erase except [game.erase_week]
 claim never uses game.erase_unfiled except [game.erase_week]
+
 claim never uses Storage.set except [
-  game.start_over, game.save_answer, game.start_next, game.settle, game.erase_unfiled, shelf.file, shelf.erase
+  game.start_over,
+  game.save_answer,
+  game.start_next,
+  game.settle,
+  game.erase_unfiled,
+  shelf.file,
+  shelf.erase,
 ]
 
 // Nothing is sent anywhere.

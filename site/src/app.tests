@@ -1,7 +1,9 @@
 import test_tabs { BrowserTab, css, open_tab, wait }
 
-import ./helpers { Player }
-import ./page_helpers { answer_by_keys, answer_glimpse, lights_shown, open_with, saved_week }
+import ./helpers { Player, swapping_week }
+import ./page_helpers {
+  answer_by_keys, answer_glimpse, lights_shown, open_after, open_with, saved_week,
+}
 
 with test_tabs
 
@@ -78,6 +80,21 @@ test "each part of the ending fits a phone" {
   }
 }
 
+test "the diary fits a phone, and a week that's far down it opens at its picture" {
+  set_time_limit(120s)
+  tab = open_after(List.filled(each(1, 4), swapping_week()))
+  tab.resize(320, 640)
+  tab.click("My diary")
+  expect is_in_view(tab, "h1", 640)
+  expect not tab.overflows_horizontally(css("html, section, .crowds li, .cards > li"))
+  tab.click("Week 1")
+  expect is_in_view(tab, ".building", 640)
+  tab.click("Back to my diary")
+  expect is_in_view(tab, "[data-week='1'] .open", 640)
+  for button in ["Back", "Start a new week"] { tab.click(button) }
+  expect is_in_view(tab, ".dark-glass, .wheel", 640)
+}
+
 test "random clicks and keys never break the page" {
   set_time_limit(120s)
   tab = open_with(Player { swaps: 0.2, guesses: 0.2, blur: 15.0 }.play(each(0, 41, 42), seed: 1))
@@ -136,5 +153,7 @@ test "an arrow with Alt, Ctrl or Meta changes nothing, on any screen or control"
   tab.close()
   ending = open_with(Player {}.play(42, seed: 1))
   ending.click(css("#door-14"))
+  expect_shortcuts_do_nothing(ending)
+  ending.click("My diary")
   expect_shortcuts_do_nothing(ending)
 }

@@ -29,7 +29,9 @@ pub fn of(pages: Pages, held: Map<Number, Finished>) -> Diary {
   numbers = Set.of(pages.keys() + held.keys())
   var entries = List<Entry>()
   for number in numbers {
-    if week_under(number, pages, held) is some(found) { entries.push(Entry { number, week: found }) }
+    if week_under(number, pages, held) is some(found) {
+      entries.push(Entry { number, week: found })
+    }
   }
 
   entries.sort_by(entry => -Int(entry.number))
@@ -42,10 +44,11 @@ pub fn week_under(number: Number, pages: Pages, held: Map<Number, Finished>) -> 
   claim if pages.get(number) is some(:kept(filed)) { result == filed }
   claim if pages.get(number) is none | some(:damaged) { result == held.get(number) }
 
-  match pages.get(number) {
-    some(:kept(filed)) => filed
-    some(:erased) => none
-    some(:damaged) | none => held.get(number)
+  page = pages.get(number) else return held.get(number)
+  match page {
+    :kept(filed) => filed
+    :erased => none
+    :damaged => held.get(number)
   }
 }
 

@@ -29,6 +29,11 @@ pub view DiaryScreen() {
   live summary = crowding.summarize(game.finished_weeks)
   live pictures = game.finished_weeks.pictures()
 
+  fn open(number: Number) {
+    @opened = number
+    Window.scroll("html", 0, 0)
+  }
+
   if @pictures.first_where(picture => picture.number == @opened) is some(picture) {
     <Ending key={picture.number} kept={picture.kept} title="Week {picture.number}">
       <button class="quiet" on.click={@last_opened = @opened.take()}>"Back to my diary"</button>
@@ -55,7 +60,7 @@ pub view DiaryScreen() {
         <WeekList
           pictures={@pictures}
           focused={@last_opened}
-          on.open={@opened = value}
+          on.open={open(value)}
           on.erase={ask_to_erase(value)}
         />
       </section>

@@ -166,13 +166,13 @@ fn catch_up() {
   @has_filing_failed = false
   if not @saved.has_failed and @saved.value.is_in_step(@pages) { return }
   @pages = shelf.read()
-  _ = settle(@pages)
+  _ = settle(copy @pages)
 
   // If a week were filed before its number was saved, a reload could file it under a second one.
   if @saved.has_failed { return }
   for number, finished in @saved.value.held() { shelf.file(number, finished) }
   @pages = shelf.read()
-  _ = settle(@pages)
+  _ = settle(copy @pages)
   @has_filing_failed = @saved.value.held().any((number, _) => not @pages.has(number))
 }
 

@@ -7,7 +7,7 @@ pub view StorageNotice() {
   if game.is_storage_full {
     <Notice>
       "This browser's storage is full, or turned off. You can play on, but new answers may not "
-      "be kept. Erasing a week from your diary makes room."
+      "be kept. Erasing old weeks from your diary makes room."
     </Notice>
   }
 }

@@ -5,8 +5,8 @@ The page tests see attributes, and have made-up random numbers. Only this sees w
 sheets let through, the browser's own dice, and which keys are kept from the browser. It looks at
 screens that stand still, so that a slow machine makes no difference.
 """
-import base64, functools, http.server, itertools, json, math, os, shutil, signal, socket, struct
-import subprocess, tempfile, threading, time, zlib
+import base64, contextlib, functools, http.server, itertools, json, math, os, shutil, signal, socket
+import struct, subprocess, tempfile, threading, time, zlib
 
 
 class Browser:
@@ -63,6 +63,11 @@ class Browser:
         self.call("Input.dispatchKeyEvent", type="keyDown", key=key, text=text)
         self.call("Input.dispatchKeyEvent", type="keyUp", key=key)
 
+    def click(self, label, then):
+        self.run("[...document.querySelectorAll('button')].find(button =>"
+                 f" (button.ariaLabel ?? button.innerText) == {json.dumps(label)}).click()")
+        self.wait_for(then)
+
     def pixel_by_window(self, room, x, y):
         """The color at a point, in the drawing's units from a window's top left corner."""
         point = self.run(f"new DOMPoint({x}, {y}).matrixTransform(document.querySelector("
@@ -87,13 +92,30 @@ def lightness_and_hue(pixel):
             math.degrees(math.atan2(blue_to_yellow, green_to_red)))
 
 
-def load_week(browser, glimpses):
+def week_text(picks):
     scenes = [[{"room": i, "hue": 45 * i} for i in range(2 + glimpse // 6)]
-              for glimpse in range(glimpses)]
-    week = {"answers": [{"question": {"scene": {"lights": lights}, "asked": 0}, "picked": 0}
-                        for lights in scenes]}
-    browser.run(f"localStorage.week = {json.dumps(json.dumps(week))}")
+              for glimpse in range(len(picks))]
+    return json.dumps({"answers": [
+        {"question": {"scene": {"lights": lights}, "asked": 0}, "picked": picked}
+        for lights, picked in zip(scenes, picks)]}, separators=(",", ":"))
+
+
+def load(browser, stored, is_full=False):
+    """Reloads the page with just these keys, and perhaps with no room for another character."""
+    browser.run(f"localStorage.clear(); Object.assign(localStorage, {json.dumps(stored)})")
+    if is_full:
+        browser.run("localStorage.filler = ''; for (let size = 1 << 23; size; size >>= 1)"
+                    " try { localStorage.filler += 'x'.repeat(size) } catch {}")
+    reload(browser)
+
+
+def reload(browser):
+    browser.run("document.body.remove()")
     browser.call("Page.reload")
+
+
+def load_week(browser, glimpses):
+    load(browser, {"week": week_text([0] * glimpses)})
 
 
 def blocks(browser, selector, key, held):
@@ -113,10 +135,8 @@ def check_shortcuts(browser):
                 assert not blocks(browser, "body *", key, held), f"{key} is blocked with {held}"
 
 
-def play_a_glimpse(browser, address):
+def play_a_glimpse(browser):
     """Answers Sunday's first glimpse, checks the picture, and returns the scene's lights."""
-    browser.call("Page.navigate", url=address)
-    browser.wait_for("Begin on Monday")
     load_week(browser, 36)
     for button in ["Carry on with Sunday", "Look up"]:
         browser.wait_for(button)
@@ -161,20 +181,30 @@ class QuietHandler(http.server.SimpleHTTPRequestHandler):
         pass
 
 
-def main():
+@contextlib.contextmanager
+def open_site():
+    """A fresh browser, on the first screen."""
     handler = functools.partial(QuietHandler, directory=os.environ["SITE"])
     server = http.server.ThreadingHTTPServer(("127.0.0.1", 0), handler)
     threading.Thread(target=server.serve_forever, daemon=True).start()
+    with tempfile.TemporaryDirectory(ignore_cleanup_errors=True) as profile:
+        browser = Browser(profile)
+        try:
+            browser.call("Page.navigate", url=f"http://127.0.0.1:{server.server_port}/")
+            browser.wait_for("Begin on Monday")
+            yield browser
+        finally:
+            browser.close()
+
+
+def main():
     scenes = []
     for _ in range(2):
-        with tempfile.TemporaryDirectory(ignore_cleanup_errors=True) as profile:
-            browser = Browser(profile)
-            try:
-                scenes.append(play_a_glimpse(browser, f"http://127.0.0.1:{server.server_port}/"))
-                check_the_ending(browser)
-            finally:
-                browser.close()
+        with open_site() as browser:
+            scenes.append(play_a_glimpse(browser))
+            check_the_ending(browser)
     assert scenes[0] != scenes[1], "two players were dealt the same scene"
 
 
-main()
+if __name__ == "__main__":
+    main()

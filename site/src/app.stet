@@ -12,6 +12,7 @@ import ./new_week { NewWeekButton }
 import ./nightfall { Nightfall }
 import ./play { Play }
 import ./portrait
+import ./save
 import ./scene
 import ./shelf
 import ./welcome { Welcome }
@@ -28,8 +29,9 @@ claim never uses causes.apportion except [breakdown.of, portrait.of]
 // A week's answers are only ever erased once the player has agreed to erase that very week.
 claim before game.start_over(_) { dialog.confirm returned true }
 claim before game.start_over(agreed) { new_week.agrees_to_erase(counted: agreed) returned true }
+claim never uses save.Save.abandon except [game.start_over]
+claim before shelf.erase(number) { diary_screen.agrees_to_erase(number) returned true }
 claim before game.erase_week(number) { diary_screen.agrees_to_erase(number) returned true }
-claim never uses shelf.erase except [game.erase_week]
 claim never uses game.erase_unfiled except [game.erase_week]
 
 claim never uses Storage.set except [

@@ -20,6 +20,18 @@ pub type Summary {
 
 pub fn summarize(weeks: Diary) -> Summary? {
   claim (result is none) == weeks.entries.is_empty()
+  claim if result is some(summary) {
+    count = min(weeks.entries.size, 10)
+    summary.week_count == count
+      and summary.pooled.fit.chances.size == 42 * count
+      and summary.rows.size == if count == 1 { 2 } else if count < 4 { 3 } else { 7 }
+      and every row in summary.rows {
+        row.found.fit.chances.size == 6 * count * (Int(row.span.last) - Int(row.span.first) + 1)
+      }
+  }
+
+  // Every estimate is of the newest ten weeks, or of all if there are fewer.
+  claim before estimate(entries, _) { entries == weeks.entries[..min(weeks.entries.size, 10)] }
 
   newest = weeks.entries[..min(weeks.entries.size, max_weeks)]
   if newest.is_empty() { return none }
@@ -44,10 +56,18 @@ fn spans_for(week_count: Int) -> List<Span> {
 }
 
 fn estimate(entries: [Entry], span: Span) -> Breakdown {
+  proved require entries.size * 6 * (Int(span.last) - Int(span.first) + 1) >= 24
+  claim before breakdown.of(answers) { last answers_in(entries, span) returned answers }
+
   breakdown.of(answers_in(entries, span)) else panic("every span has enough answers")
 }
 
 fn answers_in(entries: [Entry], span: Span) -> List<Answer> {
+  // Each week gives each of the span's answers once, and no others.
+  claim result
+    == entries.flat_map(entry => entry.week.answers[6 * Int(span.first)..6 * Int(span.last) + 6])
+  claim result.size == entries.size * 6 * (Int(span.last) - Int(span.first) + 1)
+
   (from, to) = (Int(span.first) * glimpses_per_evening, (Int(span.last) + 1) * glimpses_per_evening)
   var answers = List<Answer>()
   for entry in entries { answers.extend(entry.week.answers[from..to]) }

@@ -29,6 +29,20 @@ pub fn of(pages: Pages, held: Map<Number, Finished>) -> Diary {
   numbers = Set.of(pages.keys() + held.keys())
   var entries = List<Entry>()
   for number in numbers {
+    invariant every entry in entries {
+      not _rest.has(entry.number) and week_under(entry.number, pages, held) == entry.week
+    }
+
+    invariant every later in 0..entries.size {
+      every earlier in 0..later { entries[earlier].number != entries[later].number }
+    }
+
+    invariant every done in numbers {
+      if not _rest.has(done) and week_under(done, pages, held) is some(found) {
+        entries.has(Entry { number: done, week: found })
+      }
+    }
+
     if week_under(number, pages, held) is some(found) {
       entries.push(Entry { number, week: found })
     }

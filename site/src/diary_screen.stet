@@ -100,8 +100,9 @@ action ask_to_erase(number: Number) {
 }
 
 pub fn agrees_to_erase(number: Number) -> Bool {
-  claim if result { dialog.confirm returned true }
-  claim before dialog.confirm(title) { title == "Erase Week {number}?" }
+  claim if result {
+    any dialog.confirm(title) returned true { title == "Erase Week {number}?" }
+  }
 
   detail = "Its 42 answers leave your diary for good."
   await dialog.confirm("Erase Week {number}?", detail, accept: "Erase it", is_destructive: true)

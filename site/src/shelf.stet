@@ -34,6 +34,8 @@ fn parse_page(text: Str) -> Page {
 
 // Does nothing if the number already has a page, or if there's no room.
 pub fn file(number: Number, finished: Finished) {
+  claim before Storage.set_if_unchanged(_, _, expected, _) { expected is none }
+
   _ = Storage.set_if_unchanged(:local, key_of(number), none, json.encode<Week>(finished))
 }
 

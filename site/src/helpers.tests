@@ -14,8 +14,9 @@ pub fn answer_to(hues: [Hue], picked: Hue) -> Answer {
   Answer { question: question else panic("those hues don't make a scene"), picked }
 }
 
-// A simulated player, who borrows and guesses with these chances, and has this much blur.
-pub data Player { swaps: F64 = 0.0, guesses: F64 = 0.0, blur: F64 = 0.0 }
+// A simulated player, who borrows and guesses with these chances, and has this much blur. They hold
+// only so many of a scene's windows, and guess at any other.
+pub data Player { swaps: F64 = 0.0, guesses: F64 = 0.0, blur: F64 = 0.0, holds: Int = 8 }
 
 pub fn Player.play(self, glimpses: Int, seed: Int) -> Week {
   var rng = random.new(seed), played = Week()
@@ -29,6 +30,8 @@ pub fn Player.play(self, glimpses: Int, seed: Int) -> Week {
 }
 
 fn Player.pick(self, question: Question, edit rng: Rng) -> Hue {
+  crowd = question.scene.lights.size
+  if crowd > @holds and rng.below(crowd) >= @holds { return rng.below(360) }
   roll = rng.float()
   if roll < @guesses { return rng.below(360) }
   neighbors = question.neighbors()

@@ -26,8 +26,11 @@ test "someone who holds three windows is told of the cost, but some guesses look
 test "the crowd only seems to cost when each end's blur is outside the other's range" {
   set_time_limit(240s)
   diaries = hundred_diaries(Player { blur: 15.0, swaps: 0.2, guesses: 0.2 }, weeks: 1)
+
+  // A heavy guesser's last row can have the narrower range, which one of the four outcomes needs.
+  guessers = hundred_diaries(Player { blur: 8.0, guesses: 0.7, holds: 3 }, weeks: 1)
   var seen = Set<(Bool, Bool)>()
-  for summary in diaries + hundred_diaries(Player { blur: 15.0, holds: 3 }, weeks: 1) {
+  for summary in diaries + guessers {
     (first, last) = (summary.rows[0].found, last_row(summary))
     is_last_below = last.percent.blur < first.range(:blur).low
     is_first_above = first.percent.blur > last.range(:blur).high

@@ -1,3 +1,6 @@
+import ./helpers { week_about }
+import ./week { Week }
+
 test "every lit window is asked about equally often" {
   crowd: Crowd = each(2..=8)
   dealt = deal(crowd)
@@ -18,4 +21,22 @@ test "no scene comes up twice, and every room and hue comes up" {
   expect Set.of(scenes[..300]).size == 300
   expect Set.of(scenes.flat_map(lights => lights.map(light => light.room))).size == 42
   expect Set.of(scenes.flat_map(lights => lights.map(light => light.hue))).size == 360
+}
+
+// A thousand tries take the page three minutes, so these go straight to its dice.
+fn rooms_asked_after(played: Week) -> List<Int> {
+  tonight = played.tonight() else panic("the week is over")
+  var rooms = Set<Int>()
+  for _ in 0..1000 {
+    rooms.add(ask_about(deal(tonight.crowd, played.latest_room())).target().room)
+  }
+
+  rooms.keys().sorted()
+}
+
+test "any window may be asked about, but the one that the latest answer was about" {
+  (bottom_left, top_right) = (0, 41)
+  expect rooms_asked_after(Week()) == List.filled_by(42, room => room)
+  expect rooms_asked_after(week_about([bottom_left])) == List.filled_by(41, room => room + 1)
+  expect rooms_asked_after(week_about([bottom_left, top_right])) == List.filled_by(41, room => room)
 }

@@ -125,6 +125,12 @@ test "the method says what becomes of an interrupted glimpse" {
   expect tab.has_text(css(".method"), "skipping hard ones flatters the shares.")
 }
 
+test "the method says that a window isn't asked about twice running" {
+  tab = open_with(week_of(42, mixed_picks))
+  tab.click("Method")
+  expect tab.has_text(css(".method"), "A window isn't asked about twice running")
+}
+
 test "a new week can be started from the ending" {
   tab = open_with(week_of(42, mixed_picks))
   tab.click("Start a new week")

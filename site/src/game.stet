@@ -71,7 +71,8 @@ pub action glimpse() {
   @phase = :looking_up
   await sleep(time_to_look_up)
 
-  dealt = chance.deal(tonight.crowd)
+  // The last answer's window stays dark. If it were lit but spared, the die wouldn't be fair.
+  dealt = chance.deal(tonight.crowd, kept_dark: @played.latest_room())
   @phase = :lit(dealt)
   await sleep(time_lit)
 

@@ -4,14 +4,26 @@ import random { Rng }
 
 import ./answer { Answer }
 import ./hue { Hue }
-import ./scene { Question }
+import ./scene { Question, Room }
 import ./week { Week }
 
-// An answer about a scene that has these hues in rooms 0, 1, 2 and so on. The first is asked about.
-pub fn answer_to(hues: [Hue], picked: Hue) -> Answer {
-  lights = List.filled_by(hues.size, i => "\{\"room\":{i},\"hue\":{hues[i]}}").join(",")
+// An answer about a scene that has these hues in a run of rooms. The first is asked about.
+pub fn answer_to(hues: [Hue], picked: Hue, first_room: Room = 0) -> Answer {
+  rooms = List.filled_by(hues.size, i => (first_room + i) % 42)
+  lights = List.filled_by(hues.size, i => "\{\"room\":{rooms[i]},\"hue\":{hues[i]}}").join(",")
   question = json.try_decode<Question>("\{\"scene\":\{\"lights\":[{lights}]},\"asked\":0}")
   Answer { question: question else panic("those hues don't make a scene"), picked }
+}
+
+// A week of exact answers about these rooms. Each is lit with the rooms that follow it.
+pub fn week_about(rooms: [Room]) -> Week {
+  var played = Week()
+  for glimpse, room in rooms {
+    hues = List<Hue>.filled_by(week.evening_of(glimpse).crowd, i => i * 45)
+    expect played.record(answer_to(hues, picked: 0, first_room: room))
+  }
+
+  played
 }
 
 // A simulated player, who borrows and guesses with these chances, and has this much blur. They hold

@@ -15,7 +15,8 @@ pub view Method() {
     </p>
     <p>
       "Every lit window is equally likely to be asked about, and a scene's colors are always at "
-      "least {scene.min_distance}° apart on the wheel."
+      "least {scene.min_distance}° apart on the wheel. A window isn't asked about twice running: "
+      "the one you've just answered for stays dark in the next glimpse."
     </p>
     <p>
       "An interrupted glimpse doesn't count. So you can skip one, but skipping hard ones flatters "

@@ -33,11 +33,15 @@ fn are_distinct(a: Light, b: Light) -> Bool {
   a.room != b.room and hue.distance(a.hue, b.hue) >= min_distance
 }
 
-pub fn deal(crowd: Crowd, edit rng: Rng) -> Scene {
+// Any room may be lit but `kept_dark`.
+pub fn deal(crowd: Crowd, edit rng: Rng, kept_dark: Room? = none) -> Scene {
   claim result.lights.size == crowd
+  claim every light in result.lights { light.room != kept_dark }
   claim never panics
 
-  rooms = rng.sample(List<Room>.filled_by(room_count, room => room), crowd)
+  var candidates = List<Room>.filled_by(room_count, room => room)
+  if kept_dark is some(room) { _ = candidates.remove(room) }
+  rooms = rng.sample(candidates, crowd)
   hues = choose_hues(crowd, edit rng)
   Scene { lights: List.filled_by(crowd, i => Light { room: rooms[i], hue: hues[i] }) }
 }

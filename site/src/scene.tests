@@ -24,6 +24,18 @@ test "no room and no part of the wheel is favored" {
   expect by_sector.all(count => 3350 < count < 3650)
 }
 
+test "a room that's kept dark is never lit, and none of the others is favored for it" {
+  kept_dark: Room = each(0, 20, 41)
+  var rng = random.new(1), by_room = [0; 42]
+  for _ in 0..8200 {
+    for light in deal(5, edit rng, kept_dark).lights { by_room[light.room] += 1 }
+  }
+
+  for room, count in by_room {
+    expect if room == kept_dark { count == 0 } else { 880 < count < 1120 }
+  }
+}
+
 // The plain way to be fair: give each window any hue at all, and start again if two are too close.
 fn hues_by_trial(crowd: Int, edit rng: Rng) -> List<Int> {
   loop {

@@ -2,7 +2,7 @@
 import json { Json }
 
 import ./answer { Answer }
-import ./scene { Crowd }
+import ./scene { Crowd, Room }
 
 // An evening has an answer for each room of one floor, so a week's answers fill the building.
 pub const glimpses_per_evening = scene.rooms_per_floor
@@ -54,6 +54,9 @@ pub fn Week.tonight(self) -> Evening? {
 
 // The evening of the latest answer, or Monday if there's none.
 pub fn Week.latest_evening(self) -> Evening { evening_of(max(@answers.size - 1, 0)) }
+
+// The room that the latest answer was about.
+pub fn Week.latest_room(self) -> Room? { (try @answers.last()).question.target().room }
 
 pub fn Week.is_between_evenings(self) -> Bool { @answers.size % glimpses_per_evening == 0 }
 

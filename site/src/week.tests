@@ -18,6 +18,17 @@ test "a week takes six answers an evening, and then no more" {
   expect json.try_decode<Week>(json.encode(week)) == week
 }
 
+test "the latest room is the one that the last answer was asked about, and a new week has none" {
+  var rng = random.new(1), week = Week()
+  expect week.latest_room() is none
+  for glimpse in 0..42 {
+    dealt = scene.deal(evening_of(glimpse).crowd, edit rng)
+    roll = rng.below(dealt.lights.size)
+    expect week.record(Answer { question: dealt.ask(roll), picked: 0 })
+    expect week.latest_room() == dealt.lights[roll].room
+  }
+}
+
 test "an answer from another evening is refused" {
   var week = Week()
   expect not week.record(answer_to([0, 90, 180], picked: 0)) and week.answers.is_empty()

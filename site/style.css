@@ -20,7 +20,8 @@
   --guess: #8f95b3;
 }
 
-body {
+/* The look gives the root a gray of its own, which would show below a short page. */
+html, body {
   background: var(--night);
   color: var(--moonlight);
 }

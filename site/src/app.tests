@@ -87,7 +87,7 @@ test "the diary fits a phone, and a week that's far down it opens at its picture
   tab.click("My diary")
   expect is_in_view(tab, "h1", 640)
   expect not tab.overflows_horizontally(css("html, section, .crowds li, .cards > li"))
-  tab.click("Week 1")
+  tab.click("Open Week 1")
   expect is_in_view(tab, ".building", 640)
   tab.click("Back to my diary")
   expect is_in_view(tab, "[data-week='1'] .open", 640)

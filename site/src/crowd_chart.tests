@@ -81,7 +81,7 @@ test "only the newest ten weeks count, and older ones still open" {
   expect all_together(tab) == "10 weeks, 420 answers: 100/0/0"
   expect crowd_rows(tab).count(row => row.ends_with("60 answers): 100/0/0")) == 7
   expect tab.texts(css(".verdict")) == [no_cost]
-  tab.click("Week 1")
+  tab.click("Open Week 1")
   expect shares_in(tab, ".shares strong") == "60/0/40"
 }
 

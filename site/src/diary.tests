@@ -65,5 +65,5 @@ test "every finished week is kept once, unchanged, until it's erased after a yes
 
   if kept.is_empty() { return }
   press(tabs[0], "My diary")
-  expect tabs[0].texts(css(".cards .open")) == kept.reversed().map(filed => "Week {filed.0}")
+  expect tabs[0].texts(css(".cards h3")) == kept.reversed().map(filed => "Week {filed.0}")
 }

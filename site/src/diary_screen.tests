@@ -22,6 +22,12 @@ test "a finished week from before the diary is listed once, however often the pa
   }
 }
 
+test "a week's card says that it opens, and then offers to erase it" {
+  tab = open_with(fading_week())
+  tab.click("My diary")
+  expect tab.texts(css(".cards button")) == ["Open", "Erase"]
+}
+
 test "the newest week is listed first, and opens with its own picture, tabs and result" {
   tab = open_after([fading_week(), swapping_week()])
   tab.reload()
@@ -33,13 +39,13 @@ test "the newest week is listed first, and opens with its own picture, tabs and 
     == [21, 21, 0]
   expect fill_of(tab, "[data-week='1'] path:nth-child(6)") == paint(15)
 
-  tab.click("Week 1")
+  tab.click("Open Week 1")
   expect tab.texts(css("h2")) == ["Week 1"] and shares_in(tab, ".shares strong") == "60/0/40"
   tab.click("Copy my result")
   expect (tab.copied() else "").contains("60% slight blur")
   tab.click("Back to my diary")
   wait(1s)
-  tab.click("Week 2")
+  tab.click("Open Week 2")
   expect tab.texts(css(".tally span")) == ["21 sharp", "21 swapped", "0 blank"]
   expect tab.texts(css("[role=tab]")) == ["Shares", "Rooms", "Misses", "Method"]
   tab.click("Copy my result")
@@ -50,7 +56,7 @@ test "a look at the diary leaves the week in progress alone, and abandoning that
   (f, s) = (fading_week(), swapping_week())
   tab = open_after([f, s, f, f, week_of(30, picks: [0])])
   before = tab.stored(:local, "week")
-  for button in ["My diary", "Week 2", "Back to my diary", "Back"] {
+  for button in ["My diary", "Open Week 2", "Back to my diary", "Back"] {
     tab.click(button)
     wait(1s)
   }
@@ -80,11 +86,11 @@ test "the diary can be read by keyboard, and the focus comes back to the week th
   tab.press_in("My diary", "enter")
   expect tab.is_focused(css("h1"))
   tab.press("tab")
-  expect tab.is_focused("Week 2")
+  expect tab.is_focused("Open Week 2")
   tab.press("enter")
   expect tab.is_focused(css("h2", text: "Week 2"))
   tab.press_in("Back to my diary", "enter")
-  expect tab.is_focused("Week 2")
+  expect tab.is_focused("Open Week 2")
   tab.press("shift+tab")
   tab.press("enter")
   expect tab.is_focused(css("h2", text: "The building you remember"))
@@ -125,7 +131,7 @@ test "erasing the week just finished needs a yes, leads to the first screen and 
 test "erasing an older week changes no other, here or in a tab that has it open" {
   tab = open_after([fading_week(), swapping_week(), exact_week(), week_of(8, picks: [0])])
   other = open_tab("/")
-  for button in ["My diary", "Week 2"] { other.click(button) }
+  for button in ["My diary", "Open Week 2"] { other.click(button) }
   tab.click("My diary")
   erase(tab, 2)
   for it in [tab, other] {

@@ -36,7 +36,7 @@ test "a damaged week is set aside and kept, and the others still count" {
   for button in ["Back", "Start a new week", "Erase and start"] { tab.click(button) }
   finish_by_hand(tab)
   for button in ["Next", "My diary"] { tab.click(button) }
-  expect tab.texts(css(".cards .open")) == ["Week 4", "Week 3", "Week 1"]
+  expect tab.texts(css(".cards h3")) == ["Week 4", "Week 3", "Week 1"]
   expect tab.stored(:local, "diary/2") == damaged
 }
 

@@ -161,7 +161,7 @@ pub fn shares_in(tab: BrowserTab, selector: Str) -> Text {
 
 // What the diary lists, as in "Week 1: 60/0/40".
 pub fn listed_weeks(tab: BrowserTab) -> List<Text> {
-  tab.texts(css(".cards .open")).map(name => {
+  tab.texts(css(".cards h3")).map(name => {
     "{name}: {shares_in(tab, "[data-week='{name.replace("Week ", "")}'] b")}"
   })
 }

@@ -11,7 +11,7 @@
 .cards > li {
   position: relative;
   display: grid;
-  grid-template-columns: 6rem 1fr auto;
+  grid-template-columns: 6rem 1fr;
   align-items: center;
   gap: 0.2rem 0.9rem;
   margin: 0;
@@ -27,11 +27,14 @@
 .blank { fill: var(--glass) }
 .corner { stroke: #12152a; stroke-width: 5 }
 
-/* A press anywhere on the card opens its week. */
-.open { position: static; justify-self: start; font: 1.2rem var(--font-heading); white-space: nowrap }
-.open::after { content: ""; position: absolute; inset: 0 }
-.erase { position: relative }
+footer { display: flex; grid-column: 1 / -1; gap: 0.9rem; margin-top: 0.55rem }
 
-.figures { grid-column: 2 / -1; margin: 0; padding: 0; color: var(--dim); font-size: 0.85rem; list-style: none }
+/* A press anywhere on the card opens its week. If the button shrank while it was pressed, as the
+   look's do, its ::after would stop covering the card, and the press would be lost. */
+footer .open { position: static; scale: none; width: 6rem; min-height: 2.25rem; font-size: 0.9rem }
+.open::after { content: ""; position: absolute; inset: 0 }
+.erase { position: relative; margin-inline-start: auto; color: var(--dim); font-size: 0.85rem }
+
+.figures { margin: 0; padding: 0; color: var(--dim); font-size: 0.85rem; list-style: none }
 .figures li { display: flex; align-items: center; gap: 0.4rem; margin: 0 }
 .figures b { color: var(--moonlight) }

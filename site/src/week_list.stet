@@ -12,20 +12,7 @@ pub view WeekList(pictures: [Picture], focused: Number?, on.open: Number, on.era
     for picture in pictures {
       <li data-week={picture.number}>
         <Miniature kept={picture.kept}/>
-        <button
-          class="plain open"
-          autofocus={picture.number == focused}
-          on.click={on.open(picture.number)}
-        >
-          "Week {picture.number}"
-        </button>
-        <button
-          class="quiet small erase"
-          aria-label="Erase Week {picture.number}"
-          on.click={on.erase(picture.number)}
-        >
-          "Erase"
-        </button>
+        <h3>"Week {picture.number}"</h3>
         <ul class="figures">
           for cause in Cause.all {
             <li>
@@ -37,6 +24,23 @@ pub view WeekList(pictures: [Picture], focused: Number?, on.open: Number, on.era
             </li>
           }
         </ul>
+        <footer>
+          <button
+            class="primary open"
+            aria-label="Open Week {picture.number}"
+            autofocus={picture.number == focused}
+            on.click={on.open(picture.number)}
+          >
+            "Open"
+          </button>
+          <button
+            class="ghost erase"
+            aria-label="Erase Week {picture.number}"
+            on.click={on.erase(picture.number)}
+          >
+            "Erase"
+          </button>
+        </footer>
       </li>
     }
   </ul>

@@ -72,7 +72,11 @@ class Browser:
         """The color at a point, in the drawing's units from a window's top left corner."""
         point = self.run(f"new DOMPoint({x}, {y}).matrixTransform(document.querySelector("
                          f"'.window[data-room=\"{room}\"]').getScreenCTM()).toJSON()")
-        clip = {"x": int(point["x"]), "y": int(point["y"]), "width": 1, "height": 1, "scale": 1}
+        return self.pixel(point["x"], point["y"])
+
+    def pixel(self, x, y):
+        """The color at a point of the viewport. A screenshot's clip counts from the page's top."""
+        clip = {"x": int(x), "y": int(y + self.run("scrollY")), "width": 1, "height": 1, "scale": 1}
         png = base64.b64decode(self.call("Page.captureScreenshot", clip=clip)["data"])
         start = png.index(b"IDAT")
         (size,) = struct.unpack(">I", png[start - 4:start])

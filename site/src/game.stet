@@ -67,6 +67,9 @@ pub action glimpse() {
   claim before chance.ask_about(shown) { last chance.deal returned shown }
   claim after chance.ask_about(_) returned question { @phase == :asking(question, pick: none) }
 
+  // The scene is dealt without the window of what's then the week's latest answer.
+  claim before chance.deal(_, kept_dark) { kept_dark == @played.latest_room() }
+
   tonight = @played.tonight() else return
   @phase = :looking_up
   await sleep(time_to_look_up)

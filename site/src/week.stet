@@ -2,7 +2,7 @@
 import json { Json }
 
 import ./answer { Answer }
-import ./scene { Crowd, Room }
+import ./scene { Crowd, Room, Scene }
 
 // An evening has an answer for each room of one floor, so a week's answers fill the building.
 pub const glimpses_per_evening = scene.rooms_per_floor
@@ -56,7 +56,11 @@ pub fn Week.tonight(self) -> Evening? {
 pub fn Week.latest_evening(self) -> Evening { evening_of(max(@answers.size - 1, 0)) }
 
 // The room that the latest answer was about.
-pub fn Week.latest_room(self) -> Room? { (try @answers.last()).question.target().room }
+pub fn Week.latest_room(self) -> Room? {
+  claim (result is none) == @answers.is_empty()
+
+  (try @answers.last()).question.target().room
+}
 
 pub fn Week.is_between_evenings(self) -> Bool { @answers.size % glimpses_per_evening == 0 }
 
@@ -91,4 +95,14 @@ pub fn Week.erase(edit self, agreed: Week) -> Bool {
 // In any week, even one that's read from storage, one more resident comes home every six answers.
 pub proof fn the_crowd_grows_each_evening(week: Week) {
   claim every i, given in week.answers { given.question.scene.lights.size == 2 + i / 6 }
+}
+
+// Whatever the week has been, and however the dice fall, a scene that's dealt without its latest
+// room can't ask about the window that the player has just answered for.
+pub proof fn no_window_comes_twice_running(week: Week, dealt: Scene, roll: Size) {
+  require roll < dealt.lights.size
+  require every light in dealt.lights { light.room != week.latest_room() }
+  claim if week.answers.size > 0 {
+    dealt.ask(roll).target().room != week.answers[week.answers.size - 1].question.target().room
+  }
 }

@@ -3,8 +3,8 @@ import test_tabs { BrowserTab, css, open_blank_tab, open_tab, wait }
 
 import ./helpers { exact_week, fading_week, swapping_week, week_of }
 import ./page_helpers {
-  all_together, answer_by_keys, filed_weeks, finish_by_hand, give_last_answer, listed_weeks,
-  open_after, open_with, saved_week,
+  all_together, answer_by_keys, filed_weeks, finish_by_hand, give_answer, give_last_answer,
+  listed_weeks, open_after, open_with, picks_of, saved_week, warns_of_storage,
 }
 
 with test_tabs
@@ -104,4 +104,23 @@ test "an old save that there's no room to file outlasts a new week, and an erasu
   tab.set_storage_full(false)
   tab.reload()
   expect filed_weeks(tab) == [(1, fading_week())]
+}
+
+test "a tab that couldn't save takes up another tab's answer, and saves the rest of its week" {
+  tab = open_after([fading_week(), week_of(36, picks: [0])])
+  tab.set_storage_full(true)
+  _ = give_answer(tab)
+  expect warns_of_storage(tab)
+
+  tab.set_storage_full(false)
+  other = open_tab("/")
+  var picks = List.filled(36, 0) + [give_answer(other)]
+  other.close()
+  expect tab.is_visible("Carry on with Sunday") and not warns_of_storage(tab)
+
+  for _ in 0..5 { picks.push(give_answer(tab)) }
+  tab.reload()
+  tab.click("My diary")
+  expect tab.texts(css(".cards h3")) == ["Week 2", "Week 1"]
+  expect picks_of(filed_weeks(tab)[1].1) == picks
 }

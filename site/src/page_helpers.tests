@@ -108,6 +108,30 @@ pub fn answer_by_keys(tab: BrowserTab) {
   wait(1s)
 }
 
+// Gives the next answer, from the first screen or the last answer, and returns the hue it picked.
+// After a finished week, it starts the next.
+pub fn give_answer(tab: BrowserTab) -> Int {
+  while not tab.is_visible("Watch the building") {
+    wait(1s)
+    is_over = tab.is_visible("The building you remember")
+    tab.click(if is_over { "Start a new week" } else { css("button.hub, button.primary") })
+  }
+
+  wait(4s)
+  tab.press("right")
+  picked = number_in(tab, ".picker", "aria-valuenow")
+  tab.press("enter")
+  wait(1s)
+  picked
+}
+
+pub fn picks_of(played: Week) -> List<Int> { played.answers.map(given => Int(given.picked)) }
+
+// Whether the page says, in its own words or in Stet's, that something couldn't be saved.
+pub fn warns_of_storage(tab: BrowserTab) -> Bool {
+  ["storage is full", "couldn't be saved"].any(words => tab.screen().contains(words))
+}
+
 // The weeks that have a page in storage, oldest first.
 pub fn filed_weeks(tab: BrowserTab) -> List<(Int, Week)> {
   var weeks = List<(Int, Week)>()

@@ -38,6 +38,7 @@ claim never uses Storage.set except [
   game.start_over,
   game.save_answer,
   game.start_next,
+  game.give_way,
   game.settle,
   game.erase_unfiled,
   shelf.file,

@@ -1,4 +1,5 @@
 // The state of the game, and the moves that change it.
+import json
 import storage
 
 import ./answer { Answer }
@@ -27,10 +28,14 @@ pub type Phase =
 
 pub var phase = Phase.welcome
 
-live saved = storage.slot("week", Save(), on.outside_change: leave())
+live saved = storage.slot(save.key, Save(), on.outside_change: leave())
 pub live played: Week = @saved.value.week()
 pub live week_number: Number? = @saved.value.number()
 pub live is_save_unreadable: Bool = @saved.is_unreadable
+
+// What was stored when this tab last tried to save, which is what any unsaved changes are built on.
+var text_at_last_try: Text? = none
+live other_saves = storage.watch(save.key, on.outside_change: give_way())
 
 var pages = shelf.read()
 live other_tabs = storage.watch(shelf.prefix, on.outside_change: @pages = shelf.read())
@@ -107,7 +112,27 @@ fn save_answer(given: Answer) -> Bool {
   proved require @phase == :asking(given.question, pick: given.picked)
 
   highest = shelf.highest_number()
-  @saved.change(it => it.record(given, highest))
+  change_save(it => it.record(given, highest))
+}
+
+// Changes the newest save. If there's no room, this tab keeps the change, and saves it with the
+// next.
+fn change_save<R: Owned>(make_change: pure fn(edit Save) -> R) -> R {
+  give_way()
+  outcome = @saved.change(make_change)
+  @text_at_last_try = Storage.get(:local, save.key)
+  outcome
+}
+
+// Drops what this tab couldn't save, if another has saved since. Until it's set, a slot that has
+// failed ignores that save, and refuses to write over it.
+fn give_way() {
+  text = Storage.get(:local, save.key)
+  if not @saved.has_failed or text == @text_at_last_try { return }
+  @text_at_last_try = text
+  theirs = json.try_decode<Save>(text else "") else return @saved.set(@saved.value)
+  @saved.set(theirs)
+  leave()
 }
 
 pub fn move_on() {
@@ -116,7 +141,7 @@ pub fn move_on() {
 
 // Returns false, and erases nothing, if what's saved is no longer the week that was agreed to.
 pub fn start_over(agreed: Week) -> Bool {
-  if not @saved.change(it => it.abandon(agreed)) { return false }
+  if not change_save(it => it.abandon(agreed)) { return false }
   glimpse.stop()
   begin()
   true
@@ -125,7 +150,7 @@ pub fn start_over(agreed: Week) -> Bool {
 // Returns false, and changes nothing, if another tab has already begun the next week.
 pub fn start_next() -> Bool {
   (highest, filed) = (shelf.highest_number(), shelf.read())
-  has_started = @saved.change(it => {
+  has_started = change_save(it => {
     is_fresh = it.start_next(highest)
     it.release(filed)
     is_fresh
@@ -183,7 +208,7 @@ fn catch_up() {
 // Brings the save into step with these pages, and returns it as it was.
 fn settle(take filed: Pages) -> Save {
   highest = shelf.highest_number()
-  earlier = @saved.change(it => {
+  earlier = change_save(it => {
     found = copy it
     it.give_number(highest)
     it.release(filed)

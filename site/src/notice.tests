@@ -124,3 +124,27 @@ test "a tab that couldn't save takes up another tab's answer, and saves the rest
   expect tab.texts(css(".cards h3")) == ["Week 2", "Week 1"]
   expect picks_of(filed_weeks(tab)[1].1) == picks
 }
+
+test "a tab that couldn't save builds on a save that came while it was still full, or unheard" {
+  tab = open_with(week_of(36, picks: [0]))
+  tab.set_storage_full(true)
+  _ = give_answer(tab)
+  tab.set_storage_full(each(true, false))
+  tab.store(:local, "week", json.encode(week_of(38, picks: [90])), is_heard: each(true, false))
+  tab.set_storage_full(false)
+  picked = give_answer(tab)
+  expect picks_of(saved_week(tab)) == List.filled(38, 90) + [picked] and not warns_of_storage(tab)
+}
+
+test "a tab that couldn't save keeps its week if the save is then damaged or removed" {
+  tab = open_with(week_of(36, picks: [0]))
+  tab.set_storage_full(true)
+  first = give_answer(tab)
+  tab.set_storage_full(each(true, false))
+  found: Text? = if each(true, false) { "damaged" } else { none }
+  tab.store(:local, "week", found, is_heard: each(true, false))
+  tab.set_storage_full(false)
+  second = give_answer(tab)
+  expect picks_of(saved_week(tab)) == List.filled(36, 0) + [first, second]
+  expect tab.stored(:local, "week.unread") == found and not warns_of_storage(tab)
+}

@@ -8,6 +8,8 @@ import ./answer { Answer }
 import ./diary { Finished, Number, Pages }
 import ./week { Week }
 
+pub const key = "week"
+
 pub type Save {
   // It's written inline, so a week that was saved before there was a diary reads as a Save.
   current: Flat<Week>,

@@ -4,7 +4,7 @@ import test_tabs { BrowserTab, css, open_blank_tab, open_tab, wait }
 import ./helpers { exact_week, fading_week, swapping_week, week_of }
 import ./page_helpers {
   all_together, answer_by_keys, filed_weeks, finish_by_hand, give_answer, give_last_answer,
-  listed_weeks, open_after, open_with, picks_of, saved_week, warns_of_storage,
+  leave_room, listed_weeks, open_after, open_with, picks_of, saved_week, warns_of_storage,
 }
 
 with test_tabs
@@ -147,4 +147,14 @@ test "a tab that couldn't save keeps its week if the save is then damaged or rem
   second = give_answer(tab)
   expect picks_of(saved_week(tab)) == List.filled(36, 0) + [first, second]
   expect tab.stored(:local, "week.unread") == found and not warns_of_storage(tab)
+}
+
+test "erasing a week is refused while storage would go on holding its first 41 answers" {
+  set_time_limit(300s)
+  tab = open_with(week_of(41, picks: [0]))
+  leave_room(tab, 60)
+  for _ in 0..43 { _ = give_answer(tab) }
+  for button in ["Next", "My diary", "Erase Week 1", "Erase it"] { tab.click(button) }
+  expect tab.is_visible("Week 1 couldn't be erased, since storage is full.")
+  expect tab.texts(css(".cards h3")) == ["Week 2", "Week 1"]
 }

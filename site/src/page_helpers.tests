@@ -127,6 +127,13 @@ pub fn give_answer(tab: BrowserTab) -> Int {
 
 pub fn picks_of(played: Week) -> List<Int> { played.answers.map(given => Int(given.picked)) }
 
+// Fills Chromium's real storage, so that it has room for just this many more characters.
+pub fn leave_room(tab: BrowserTab, room: Int) {
+  tab.store(:local, "filler", "")
+  used = tab.stored_keys(:local).sum(key => key.size + (tab.stored(:local, key)?.size else 0))
+  tab.store(:local, "filler", "x".repeat(5 * 1024 * 1024 - used - room))
+}
+
 // Whether the page says, in its own words or in Stet's, that something couldn't be saved.
 pub fn warns_of_storage(tab: BrowserTab) -> Bool {
   ["storage is full", "couldn't be saved"].any(words => tab.screen().contains(words))

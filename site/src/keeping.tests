@@ -1,16 +1,17 @@
-// Two tabs play at random while storage fills and empties, beside a plain record of the picks that
-// should be stored, and of those that each tab should have.
+// What's kept, and what stays erased, when storage fails.
+import json
 import random
-import test_tabs { BrowserTab, css, open_tab, wait }
+import test_tabs { BrowserTab, css, open_blank_tab, open_tab, wait }
 
 import ./helpers { exact_week, week_of }
 import ./page_helpers {
-  filed_weeks, give_answer, open_after, picks_of, saved_week, warns_of_storage,
+  filed_weeks, give_answer, leave_room, open_after, picks_of, saved_week, warns_of_storage,
 }
-import ./week
+import ./week { Week }
 
 with test_tabs
 
+// A plain record of the picks that should be stored, or that a tab should have.
 data Record { diary: List<(Int, List<Int>)>, last_number: Int, picks: List<Int> }
 
 fn Record.answer(edit self, picked: Int) {
@@ -84,4 +85,67 @@ test "whatever failed before, what's done with room is saved, and the other tab 
       expect shows(tabs[j], known[j].picks.size) and warns_of_storage(tabs[j]) == has_failed[j]
     }
   }
+}
+
+// Says yes to the question about erasing a week. Returns false if the page refused, and said so.
+fn erases(tab: BrowserTab, number: Int) -> Bool {
+  press(tab, "Erase it")
+  is_refused = tab.screen().contains("Week {number} couldn't be erased")
+
+  // The refusal has to go, or it would be taken for the next.
+  wait(10s)
+  not is_refused
+}
+
+// Whether a reload finds any answer of this week, in the diary or in the week in progress.
+fn comes_back(tab: BrowserTab, erased: Week) -> Bool {
+  tab.reload()
+  wait(1s)
+  found = filed_weeks(tab).map(filed => filed.1) + [saved_week(tab)]
+  found.any(it => it.answers.any(given => erased.answers.has(given)))
+}
+
+// The first week is filed, and the second is in a save from before there were numbers.
+fn open_with_no_room(first: Week, second: Week) -> BrowserTab {
+  tab = open_blank_tab()
+  tab.store(:local, "diary/1", json.encode(first))
+  tab.store(:local, "week", json.encode(second))
+  leave_room(tab, 0)
+  tab.visit("/")
+  tab
+}
+
+test "however little room there is, an erasure is refused, or none of its answers comes back" {
+  set_time_limit(600s)
+  weeks = [week_of(42, picks: [90]), week_of(42, picks: [180])]
+  (number, stored, later_weeks) = each((1, 41, 1), (2, 40, 0), (2, 41, 1), (2, 42, 0), (2, 42, 1))
+  tab = open_with_no_room(weeks[0], week_of(stored, picks: [180]))
+  for _ in stored..42 * (1 + later_weeks) { _ = give_answer(tab) }
+  if tab.is_visible("Next") { press(tab, "Next") }
+  press(tab, "My diary")
+  listed = tab.texts(css(".cards h3"))
+  for room in [0, 10, 20, 60, 200, 600, 20000] {
+    leave_room(tab, room)
+    press(tab, "Erase Week {number}")
+    if erases(tab, number) {
+      expect not comes_back(tab, weeks[number - 1])
+      return
+    }
+
+    expect tab.texts(css(".cards h3")) == listed
+  }
+
+  panic("it was refused with plenty of room")
+}
+
+test "an unsaved week isn't called erased if another tab has meanwhile carried on with it" {
+  tab = open_after([exact_week(), week_of(40, picks: [180])])
+  tab.set_storage_full(true)
+  for _ in 0..2 { _ = give_answer(tab) }
+  for button in ["Next", "My diary", "Erase Week 2"] { press(tab, button) }
+  tab.set_storage_full(false)
+  theirs = week_of(41, picks: [180])
+  tab.store(:local, "week", json.encode(theirs), is_heard: each(true, false))
+  expect not erases(tab, 2)
+  expect saved_week(tab) == theirs and tab.stored(:local, "diary/2") is none
 }

@@ -130,10 +130,12 @@ fn give_way() {
   text = Storage.get(:local, save.key)
   if not @saved.has_failed or text == @text_at_last_try { return }
   @text_at_last_try = text
-  theirs = json.try_decode<Save>(text else "") else return @saved.set(@saved.value)
+  theirs = stored_save() else return @saved.set(@saved.value)
   @saved.set(theirs)
   leave()
 }
+
+fn stored_save() -> Save? { json.try_decode<Save>(try Storage.get(:local, save.key)) }
 
 pub fn move_on() {
   if @played.is_between_evenings() { @phase = :nightfall } else { glimpse() }
@@ -162,16 +164,25 @@ pub fn start_next() -> Bool {
 
 // Returns false, and erases nothing, if that can't be saved.
 pub fn erase_week(number: Number) -> Bool {
-  if not shelf.erase(number) and not erase_unfiled(number) { return false }
+  give_way()
+  is_marked = is_stored_under(number) and shelf.erase(number)
+  if not is_marked and not erase_unfiled(number) { return false }
   @pages = shelf.read()
   catch_up()
   true
 }
 
-// Full storage has no room for a mark under a new key, until the week has left the save.
+// A mark only erases what's stored under its number. If a week's last answer couldn't be saved,
+// its others are still stored as the week in progress.
+fn is_stored_under(number: Number) -> Bool {
+  if shelf.has_page(number) { return true }
+  stored_save() is some(stored) and number <= stored.last_number
+}
+
+// Takes a week that has no page out of the save, which also makes room for its mark.
 fn erase_unfiled(number: Number) -> Bool {
   var filed = shelf.read()
-  if filed.has(number) { return false }
+  if filed.has(number) or not @held.has(number) { return false }
   filed[number] = :erased
   unchanged = settle(filed)
   if @saved.has_failed {

@@ -19,6 +19,8 @@ pub fn read() -> Pages {
   pages
 }
 
+pub fn has_page(number: Number) -> Bool { numbers().has(number) }
+
 // The highest number that has a page, even a damaged or erased one, or else 0.
 pub fn highest_number() -> Int { numbers().max() else 0 }
 

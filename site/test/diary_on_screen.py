@@ -3,7 +3,8 @@
 import random, sys, time
 
 sys.dont_write_bytecode = True
-from on_screen import check_shortcuts, lightness_and_hue, load, open_site, reload, week_text
+from on_screen import check_shortcuts, lightness_and_hue, listed_weeks, load, open_site, reload
+from on_screen import week_text
 
 
 def check_haze(browser):
@@ -20,12 +21,6 @@ def check_haze(browser):
     assert abs(lightness_and_hue(browser.pixel_by_window(5, 20, 7))[1] - 15) <= 2
     browser.click("As it was", then="As it was")
     assert all(abs(lightness - exact) < 0.05 for lightness in bar_lightness())
-
-
-def listed_weeks(browser):
-    browser.wait_for("My diary")
-    browser.click("My diary", then="My weeks")
-    return browser.run("[...document.querySelectorAll('[data-week]')].map(it => +it.dataset.week)")
 
 
 def check_full_storage(browser):

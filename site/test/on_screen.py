@@ -185,20 +185,46 @@ class QuietHandler(http.server.SimpleHTTPRequestHandler):
         pass
 
 
-@contextlib.contextmanager
-def open_site():
-    """A fresh browser, on the first screen."""
+def serve_site():
+    """Returns the site's address."""
     handler = functools.partial(QuietHandler, directory=os.environ["SITE"])
     server = http.server.ThreadingHTTPServer(("127.0.0.1", 0), handler)
     threading.Thread(target=server.serve_forever, daemon=True).start()
-    with tempfile.TemporaryDirectory(ignore_cleanup_errors=True) as profile:
-        browser = Browser(profile)
-        try:
-            browser.call("Page.navigate", url=f"http://127.0.0.1:{server.server_port}/")
-            browser.wait_for("Begin on Monday")
-            yield browser
-        finally:
-            browser.close()
+    return f"http://127.0.0.1:{server.server_port}/"
+
+
+def new_profile():
+    return tempfile.TemporaryDirectory(ignore_cleanup_errors=True)
+
+
+@contextlib.contextmanager
+def visit(address, profile, shows):
+    """A browser whose page shows this text. It's killed afterward, as a crash would."""
+    browser = Browser(profile)
+    try:
+        browser.call("Page.navigate", url=address)
+        browser.wait_for(shows)
+        yield browser
+    finally:
+        browser.close()
+
+
+@contextlib.contextmanager
+def open_site():
+    """A fresh browser, on the first screen."""
+    with new_profile() as profile, visit(serve_site(), profile, "Begin on Monday") as browser:
+        yield browser
+
+
+def hurry(browser):
+    """Makes the page's waits twenty times shorter, until it's reloaded."""
+    browser.run("{ const wait = setTimeout; setTimeout = (then, ms, ...rest) => wait(then, ms / 20, ...rest) }")
+
+
+def listed_weeks(browser):
+    browser.wait_for("My diary")
+    browser.click("My diary", then="My weeks")
+    return browser.run("[...document.querySelectorAll('[data-week]')].map(it => +it.dataset.week)")
 
 
 def main():

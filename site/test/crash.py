@@ -1,0 +1,93 @@
+#!/usr/bin/env python3
+"""Kills Chromium five seconds after the page has shown something as done, and opens it again."""
+import concurrent.futures, json, sys, time
+
+sys.dont_write_bytecode = True
+from on_screen import hurry, listed_weeks, load, new_profile, serve_site, visit, week_text
+
+address = serve_site()
+
+
+def give_answers(browser, count):
+    """Presses on through the screens as fast as they come, and stops with the last answer shown."""
+    hurry(browser)
+    deadline = time.monotonic() + 120
+    while count:
+        assert time.monotonic() < deadline, "the questions stopped coming"
+        if browser.run("!!document.querySelector('.picker:focus')"):
+            browser.press("ArrowRight")
+            browser.press("Enter", "\r")
+            count -= 1
+        else:
+            browser.run("document.querySelector('.hub, button.primary')?.click()")
+        time.sleep(0.1)
+    browser.wait_for("° apart")
+
+
+def put_on_disk(profile, stored, is_full=False):
+    """Chromium writes out all of its storage when it's asked to quit."""
+    with visit(address + "nowhere", profile, shows="404") as browser:
+        load(browser, stored, is_full)
+        browser.session = {}
+        browser.call("Browser.close")
+        browser.process.wait(60)
+
+
+def erase(browser, number):
+    browser.click(f"Erase Week {number}", then=f"Erase Week {number}?")
+    browser.click("Erase it", then="My weeks")
+
+
+def check_a_finished_week_and_an_erasure(profile):
+    put_on_disk(profile, {"diary/1": week_text([90] * 42), "week": week_text([0] * 30)})
+    with visit(address, profile, "Carry on with Saturday") as browser:
+        give_answers(browser, 12)
+        browser.click("Next", then="The building you remember")
+        assert listed_weeks(browser) == [2, 1]
+        erase(browser, 1)
+        finished = json.loads(browser.run("localStorage['diary/2']"))
+        time.sleep(5)
+
+    with visit(address, profile, "The building you remember") as browser:
+        assert listed_weeks(browser) == [2]
+        assert json.loads(browser.run("localStorage['diary/2']")) == finished
+
+
+def check_answers_and_giving_up(profile):
+    with visit(address, profile, "Begin on Monday") as browser:
+        give_answers(browser, 12)
+        time.sleep(5)
+
+    with visit(address, profile, "Carry on with Wednesday") as browser:
+        browser.click("Start a new week", then="This erases your 12 answers.")
+        browser.click("Erase and start", then="Monday evening")
+        time.sleep(5)
+
+    with visit(address, profile, "Begin on Monday") as browser:
+        time.sleep(2)
+        browser.wait_for("Begin on Monday")
+
+
+def check_an_erasure_that_made_room(profile):
+    """The crash may bring back the erased week's text, and with it the lack of room."""
+    stored = {"diary/1": week_text([90] * 42), "diary/2": week_text([0] * 42)}
+    put_on_disk(profile, stored, is_full=True)
+    with visit(address, profile, "Begin on Monday") as browser:
+        assert listed_weeks(browser) == [2, 1]
+        erase(browser, 1)
+        browser.click("Back", then="Begin on Monday")
+        give_answers(browser, 12)
+        time.sleep(5)
+
+    with visit(address, profile, "Carry on with Wednesday") as browser:
+        assert listed_weeks(browser) == [2]
+
+
+def run(check):
+    with new_profile() as profile:
+        check(profile)
+
+
+with concurrent.futures.ThreadPoolExecutor() as pool:
+    list(pool.map(run, [check_a_finished_week_and_an_erasure, check_answers_and_giving_up,
+                        check_an_erasure_that_made_room]))

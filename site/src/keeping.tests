@@ -22,6 +22,13 @@ fn Record.answer(edit self, picked: Int) {
   @diary.push((@last_number, copy @picks))
 }
 
+// Returns the erased week's number.
+fn Record.erase(edit self, index: Int) -> Int {
+  (number, _) = @diary.remove(index)
+  if number == @last_number and @picks.size == 42 { @picks.clear() }
+  number
+}
+
 fn stored_record(tab: BrowserTab, last_number: Int) -> Record {
   diary = filed_weeks(tab).map(filed => (filed.0, picks_of(filed.1)))
   Record { diary, last_number, picks: picks_of(saved_week(tab)) }
@@ -42,21 +49,39 @@ fn shows(tab: BrowserTab, answers: Int) -> Bool {
   })
 }
 
-type Move = answer | answer_while_full | give_up | reload
+type Texts = Map<Text, Text>
+
+fn stored_texts(tab: BrowserTab) -> Texts {
+  Map.of(tab.stored_keys(:local), key => (key, tab.stored(:local, key) else panic("it's listed")))
+}
+
+// Opens a tab with the texts that were stored at an earlier moment, as a killed browser does.
+fn open_after_crash(on_disk: Texts) -> BrowserTab {
+  tab = open_blank_tab()
+  for key in tab.stored_keys(:local) { tab.store(:local, key, none) }
+  for key, text in on_disk { tab.store(:local, key, text) }
+  tab.visit("/")
+  wait(1s)
+  tab
+}
+
+type Move = answer | answer_while_full | give_up | erase | reload | crash
 
 const moves: List<Move> = [
-  :answer, :answer, :answer_while_full, :answer_while_full, :give_up, :reload,
+  :answer, :answer, :answer, :answer_while_full, :answer_while_full, :give_up, :erase, :reload,
+  :crash, :crash,
 ]
 
-test "whatever failed before, what's done with room is saved, and the other tab takes it up" {
+test "whatever failed before, what's done with room reaches the other tab, and outlasts a crash" {
   set_time_limit(300s)
-  var rng = random.new(each(0..10))
-  tabs = [open_after([exact_week(), week_of(39, picks: [0])]), open_tab("/")]
+  var rng = random.new(each(0..12))
+  var tabs = [open_after([exact_week(), week_of(40, picks: [0])]), open_tab("/")]
   var stored = stored_record(tabs[0], last_number: 1)
-  var known = [copy stored, copy stored], has_failed = [false, false]
-  for _ in 0..10 {
+  var known = [copy stored, copy stored], has_failed = [false, false], history = List<Texts>()
+  for _ in 0..14 {
     (move, i) = (moves[rng.below(moves.size)], rng.below(2))
     tab = tabs[i]
+    history.push(stored_texts(tab))
     match move {
       :answer | :answer_while_full => {
         tab.set_storage_full(move == :answer_while_full)
@@ -68,9 +93,22 @@ test "whatever failed before, what's done with room is saved, and the other tab 
         for button in ["Start a new week", "Erase and start"] { press(tab, button) }
         known[i].picks.clear()
       }
+      :erase => {
+        // An erasure has the other tab try its save again, which the record doesn't follow.
+        if has_failed[1 - i] or not tab.is_visible("My diary") { continue }
+        number = known[i].erase(rng.below(known[i].diary.size))
+        for button in ["My diary", "Erase Week {number}", "Erase it"] { press(tab, button) }
+        if tab.is_visible("Back") { press(tab, "Back") }
+      }
       :reload => {
         tab.reload()
         known[i] = stored
+      }
+      :crash => {
+        wait(5s)
+        for it in tabs { it.close() }
+        tabs = [open_after_crash(history[rng.below(history.size)]), open_tab("/")]
+        (known, has_failed) = ([copy stored, copy stored], [false, false])
       }
     }
 
@@ -80,7 +118,7 @@ test "whatever failed before, what's done with room is saved, and the other tab 
       (known[1 - i], has_failed[1 - i]) = (stored, false)
     }
 
-    expect stored_record(tab, stored.last_number) == stored
+    expect stored_record(tabs[0], stored.last_number) == stored
     for j in 0..2 {
       expect shows(tabs[j], known[j].picks.size) and warns_of_storage(tabs[j]) == has_failed[j]
     }

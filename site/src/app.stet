@@ -1,6 +1,7 @@
 import widgets/dialog
 import widgets/toasts
 
+import ./backup
 import ./breakdown
 import ./causes
 import ./chance
@@ -35,6 +36,8 @@ claim before game.erase_week(number) { diary_screen.agrees_to_erase(number) retu
 claim never uses game.erase_unfiled except [game.erase_week]
 
 claim never uses Storage.set except [
+  backup.put_back,
+  backup.write,
   game.start_over,
   game.save_answer,
   game.start_next,

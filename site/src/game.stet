@@ -3,6 +3,7 @@ import json
 import storage
 
 import ./answer { Answer }
+import ./backup
 import ./chance
 import ./diary { Diary, Number, Pages }
 import ./hue { Hue }
@@ -43,7 +44,7 @@ live held = @saved.value.held()
 pub live finished_weeks: Diary = diary.of(@pages, @held)
 
 var has_filing_failed = false
-pub live is_storage_full: Bool = @saved.has_failed or @has_filing_failed
+pub live is_storage_full: Bool = @saved.has_failed or @has_filing_failed or backup.has_failed
 
 // The wheel is turned for each question, so that a color can't be remembered as a place on it.
 pub var wheel_turn: Hue = 0
@@ -228,6 +229,18 @@ fn settle(take filed: Pages) -> Save {
 
   if earlier.week().is_over() and not @played.is_over() { leave() }
   earlier
+}
+
+task keep_backup_in_step {
+  restart on @saved.value, @saved.has_failed, @pages
+
+  await backup.read()
+  if backup.put_back() {
+    give_way()
+    @pages = shelf.read()
+  }
+
+  await backup.write()
 }
 
 // Goes back to the first screen. Once another tab has played on, this one's scene is out of date.

@@ -5,7 +5,8 @@ import test_tabs { BrowserTab, css, open_blank_tab, open_tab, wait }
 
 import ./helpers { exact_week, week_of }
 import ./page_helpers {
-  filed_weeks, give_answer, leave_room, open_after, picks_of, saved_week, warns_of_storage,
+  Texts, filed_weeks, give_answer, leave_room, open_after, open_after_crash, stored_texts, picks_of,
+  saved_week, warns_of_storage,
 }
 import ./week { Week }
 
@@ -47,22 +48,6 @@ fn shows(tab: BrowserTab, answers: Int) -> Bool {
     42 => "The building you remember"
     else => "Carry on with {week.evening_of(answers).title}"
   })
-}
-
-type Texts = Map<Text, Text>
-
-fn stored_texts(tab: BrowserTab) -> Texts {
-  Map.of(tab.stored_keys(:local), key => (key, tab.stored(:local, key) else panic("it's listed")))
-}
-
-// Opens a tab with the texts that were stored at an earlier moment, as a killed browser does.
-fn open_after_crash(on_disk: Texts) -> BrowserTab {
-  tab = open_blank_tab()
-  for key in tab.stored_keys(:local) { tab.store(:local, key, none) }
-  for key, text in on_disk { tab.store(:local, key, text) }
-  tab.visit("/")
-  wait(1s)
-  tab
 }
 
 type Move = answer | answer_while_full | give_up | erase | reload | crash

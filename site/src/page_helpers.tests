@@ -127,6 +127,22 @@ pub fn give_answer(tab: BrowserTab) -> Int {
 
 pub fn picks_of(played: Week) -> List<Int> { played.answers.map(given => Int(given.picked)) }
 
+pub type Texts = Map<Text, Text>
+
+pub fn stored_texts(tab: BrowserTab) -> Texts {
+  Map.of(tab.stored_keys(:local), key => (key, tab.stored(:local, key) else panic("it's listed")))
+}
+
+// Opens a tab with the texts that were stored at an earlier moment, as a killed browser does.
+pub fn open_after_crash(on_disk: Texts) -> BrowserTab {
+  tab = open_blank_tab()
+  for key in tab.stored_keys(:local) { tab.store(:local, key, none) }
+  for key, text in on_disk { tab.store(:local, key, text) }
+  tab.visit("/")
+  wait(1s)
+  tab
+}
+
 // Fills Chromium's real storage, so that it has room for just this many more characters.
 pub fn leave_room(tab: BrowserTab, room: Int) {
   tab.store(:local, "filler", "")

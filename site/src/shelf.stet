@@ -6,7 +6,7 @@ import ./diary { Finished, Number, Page, Pages }
 import ./week { Week }
 
 pub const prefix = "diary/"
-const erased_mark = "erased"
+pub const erased_mark = "erased"
 
 fn key_of(number: Number) -> Text { "{prefix}{number}" }
 

@@ -25,12 +25,17 @@ def give_answers(browser, count):
 
 
 def put_on_disk(profile, stored, is_full=False):
-    """Chromium writes out all of its storage when it's asked to quit."""
-    with visit(address + "nowhere", profile, shows="404") as browser:
-        load(browser, stored, is_full)
-        browser.session = {}
-        browser.call("Browser.close")
-        browser.process.wait(60)
+    """Chromium writes out its storage as it quits, but can miss a busy tab's last writes."""
+    for _ in range(5):
+        with visit(address + "nowhere", profile, shows="404") as browser:
+            if browser.run("localStorage.length") == len(stored) + is_full:
+                return
+            load(browser, stored, is_full)
+            browser.wait_for("404")
+            browser.session = {}
+            browser.call("Browser.close")
+            browser.process.wait(60)
+    raise AssertionError("the weeks never reached the disk")
 
 
 def erase(browser, number):

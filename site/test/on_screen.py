@@ -29,7 +29,9 @@ class Browser:
         self.session = self.call("Target.attachToTarget", flatten=True, **tab)
 
     def close(self):
-        os.killpg(self.process.pid, signal.SIGKILL)
+        # It may have been asked to quit already.
+        with contextlib.suppress(ProcessLookupError):
+            os.killpg(self.process.pid, signal.SIGKILL)
         self.process.wait()
 
     def call(self, method, **params):
@@ -106,7 +108,10 @@ def week_text(picks):
 
 def load(browser, stored, is_full=False):
     """Reloads the page with just these keys, and perhaps with no room for another character."""
-    browser.run(f"localStorage.clear(); Object.assign(localStorage, {json.dumps(stored)})")
+    # Without the backup's stamp, the page would take this for a crash.
+    browser.run("for (const key of Object.keys(localStorage))"
+                " if (key != 'backup-stamp') localStorage.removeItem(key);"
+                f"Object.assign(localStorage, {json.dumps(stored)})")
     if is_full:
         browser.run("localStorage.filler = ''; for (let size = 1 << 23; size; size >>= 1)"
                     " try { localStorage.filler += 'x'.repeat(size) } catch {}")

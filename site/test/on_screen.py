@@ -65,6 +65,15 @@ class Browser:
         self.call("Input.dispatchKeyEvent", type="keyDown", key=key, text=text)
         self.call("Input.dispatchKeyEvent", type="keyUp", key=key)
 
+    def resize(self, width, height):
+        self.call("Emulation.setDeviceMetricsOverride", width=width, height=height,
+                  deviceScaleFactor=1, mobile=False)
+
+    def set_font(self, size):
+        """Changes the browser's own setting for the default size."""
+        self.call("Page.enable")
+        self.call("Page.setFontSizes", fontSizes={"standard": size})
+
     def click(self, label, then):
         self.run("[...document.querySelectorAll('button')].find(button =>"
                  f" (button.ariaLabel ?? button.innerText) == {json.dumps(label)}).click()")

@@ -7,8 +7,7 @@ from on_screen import lightness_and_hue, load, open_site, week_text
 
 
 def open_a_short_diary(browser, width, height):
-    browser.call("Emulation.setDeviceMetricsOverride", width=width, height=height,
-                 deviceScaleFactor=1, mobile=False)
+    browser.resize(width, height)
     load(browser, {"week": week_text([0] * 42)})
     browser.wait_for("My diary")
     browser.click("My diary", then="My weeks")

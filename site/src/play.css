@@ -8,6 +8,7 @@
 .prompt p { margin-top: 0.35rem; color: var(--dim); font-size: 0.95rem; line-height: 1.35 }
 
 .controls {
+  container-type: inline-size;
   position: relative;
   width: min(100%, 46svh);
   margin-inline: auto;
@@ -16,20 +17,25 @@
 /* This keeps its place while it's empty, for the same reason. */
 .caption { height: 2rem; margin-top: -0.4rem }
 
+/* Its words shrink with the wheel. Any that still spilled would take the ring's presses. */
 button.hub {
   position: absolute;
   inset: 30%;
-  height: auto;
+  width: 40%;
+  height: 40%;
   min-height: 0;
-  padding: 0.5rem;
+  overflow: clip;
+  padding: 0 4cqw;
   border: none;
   border-radius: 50%;
+  font-size: min(1rem, 9cqw);
+  line-height: 1.1;
   white-space: normal;
   transition: none;
   touch-action: manipulation;
 }
 
-button.hub:not(.primary, :disabled) { background: var(--trim); font-size: 1rem; font-weight: 600 }
+button.hub:not(.primary, :disabled) { background: var(--trim); font-weight: 600 }
 button.hub:disabled { background: none; box-shadow: none; color: var(--dim); opacity: 1 }
 
 @media (max-height: 520px) {
@@ -50,5 +56,4 @@ button.hub:disabled { background: none; box-shadow: none; color: var(--dim); opa
   .prompt, .caption { order: 1; height: auto; margin-top: 0 }
   .prompt :global(h2) { font-size: 1.05rem }
   .prompt :global(p) { margin-top: 0.15rem; font-size: 0.8rem }
-  .controls button.hub { padding: 0; font-size: 0.75rem; line-height: 1.1 }
 }

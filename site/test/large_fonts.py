@@ -1,6 +1,6 @@
 #!/usr/bin/env python3
 """Plays with a larger font in the browser's settings, which a page test can't set."""
-import json, math, sys, time
+import concurrent.futures, json, math, sys, time
 
 sys.dont_write_bytecode = True
 from on_screen import load_week, open_site
@@ -41,6 +41,12 @@ def check_changing_the_pick(browser, font, width, height):
     assert saved_picks(browser) == [0, pick]
 
 
-with open_site() as browser:
-    for font, width, height in [(24, 853, 390), (20, 844, 320), (24, 844, 320)]:
-        check_changing_the_pick(browser, font, width, height)
+def run(check, *page):
+    with open_site() as browser:
+        check(browser, *page)
+
+
+with concurrent.futures.ThreadPoolExecutor() as pool:
+    pages = [(24, 853, 390), (20, 844, 320), (24, 844, 320)]
+    for job in [pool.submit(run, check_changing_the_pick, *page) for page in pages]:
+        job.result()

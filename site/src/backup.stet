@@ -73,8 +73,13 @@ pub fn write() {
   if texts.is_empty() { return }
   stamp = max(stored_stamp(), waiting.stamp) + 1
 
-  // It's padded, so that full storage has room for the next.
-  if is_all_back { _ = Storage.set(:local, stamp_key, stamp.zero_pad(10)) }
+  // A copy whose stamp wasn't stored would be taken for a crash. The padding leaves room for the
+  // next.
+  if is_all_back and not Storage.set(:local, stamp_key, stamp.zero_pad(10)) {
+    @has_failed = true
+    return
+  }
+
   file = Files.from_bytes(file_key, "application/json", json.encode(Backup { stamp, texts }))
   @has_failed = not await Storage.set_file(file_key, file) or not is_all_back
 }

@@ -112,3 +112,19 @@ test "a damaged backup costs nothing that's stored, and is made afresh" {
   tab.close()
   expect saved_week(open_after_crash(Map())) == week_of(8, picks: [0])
 }
+
+test "a visit with no room for the stamp doesn't later undo what an older page has saved" {
+  tab = open_blank_tab()
+  tab.store(:local, "week", json.encode(week_of(8, picks: [0])))
+  leave_room(tab, 0)
+  tab.visit("/")
+  wait(5s)
+  tab.close()
+
+  again = open_blank_tab()
+  again.store(:local, "filler", none)
+  again.store(:local, "week", json.encode(week_of(20, picks: [0])))
+  again.visit("/")
+  wait(5s)
+  expect again.is_visible("Carry on with Thursday") and not warns_of_storage(again)
+}

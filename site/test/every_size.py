@@ -3,10 +3,11 @@
 import random, sys
 
 sys.dont_write_bytecode = True
-from on_screen import load_week, open_site
+from large_fonts import UNSEEN
+from on_screen import load, open_site, week_text
 
-# Returns a list of what's wrong with the screen.
-FAULTS = """(() => {
+# Lists what's wrong with the hub and the words. Those that are in a box that scrolls are cut off.
+MISPLACED = """(() => {
   const faults = new Set()
   const [wheel, hub] = ['.wheel', '.hub'].map(it => document.querySelector(it))
   const onWheel = (degrees, radius) => new DOMPoint(0, -radius)
@@ -33,12 +34,25 @@ FAULTS = """(() => {
     }
   }
 
+  const edge = wheel.getBoundingClientRect()
+  for (const words of document.querySelectorAll('.prompt > *, .caption > *, .week li')) {
+    let {top, bottom} = words.getBoundingClientRect()
+    for (let box = words.parentElement; box.closest('.panel'); box = box.parentElement) {
+      if (getComputedStyle(box).overflowY != 'auto' || !box.clientWidth) continue
+      top = Math.max(top, box.getBoundingClientRect().top)
+      bottom = Math.min(bottom, box.getBoundingClientRect().bottom)
+    }
+    const clear = edge.height * (160 - 134) / 320
+    if (Math.min(bottom, edge.bottom - clear) > Math.max(top, edge.top + clear)) faults.add('words reach the ring')
+    if (words.scrollWidth > words.clientWidth + 1) faults.add('words are too wide')
+  }
+
   return [...faults]
 })()"""
 
 
 def pages(dice):
-    """Fonts, each with the smallest page, and with some that are drawn. Most of those are small."""
+    """Each font, on the smallest page and on some that are drawn. Most of those are small."""
     for font in range(16, 25):
         yield font, 320, 200
         for _ in range(20):
@@ -50,21 +64,47 @@ def check_every_page(browser, screen):
     for font, width, height in pages(random.Random(screen)):
         browser.set_font(font)
         browser.resize(width, height)
-        if (faults := browser.run(FAULTS)) != []:
-            wrong.append((font, width, height, faults))
+        for top in [9999, 0]:
+            browser.run(f"scrollTo({{top: {top}, behavior: 'instant'}})")
+            if (faults := browser.run(f"[...{UNSEEN}, ...{MISPLACED}]")) != []:
+                wrong.append((font, width, height, faults))
+                break
     assert not wrong, f"{screen}: {len(wrong)} pages, such as {wrong[:3]}"
 
 
+def check_words_follow_the_font(browser):
+    browser.resize(1600, 1000)
+    sizes = {}
+    for font in [16, 20, 24]:
+        browser.set_font(font)
+        sizes[font] = browser.run("['.prompt p', '.hub', '.week'].map(it =>"
+                                  " parseFloat(getComputedStyle(document.querySelector(it)).fontSize))")
+    assert all(abs(size / font - default / 16) < 0.01 for font in sizes
+               for size, default in zip(sizes[font], sizes[16])), sizes
+
+
 with open_site() as browser:
-    load_week(browser, 36)
+    # Storage is full, so that the answer brings a notice.
+    load(browser, {"week": week_text([0] * 36)}, is_full=True)
     browser.wait_for("Carry on with Sunday")
     browser.click("Carry on with Sunday", then="Look up")
     check_every_page(browser, "ready")
+    check_words_follow_the_font(browser)
     browser.click("Look up", then="Pick a color")
     check_every_page(browser, "asking")
     browser.press("ArrowRight")
     browser.wait_for("That's it")
     check_every_page(browser, "picked")
     browser.press("Enter", "\r")
-    browser.wait_for("° apart")
+    browser.wait_for("couldn't be saved")
     check_every_page(browser, "revealed")
+
+    # With its timers stopped, a glimpse never ends, and nor does a toast.
+    load(browser, {"week": week_text([0] * 42)})
+    browser.wait_for("Copy my result")
+    browser.run("setTimeout = () => 0")
+    browser.click("Copy my result", then="Copy my result")
+    assert browser.run("/Copied|wouldn't copy/.test(document.body.innerText)")
+    browser.click("Start a new week", then="Look up")
+    browser.click("Look up", then="Watch the building")
+    check_every_page(browser, "watching")

@@ -29,6 +29,6 @@ footer { display: flex; flex-wrap: wrap; gap: 0.5rem; justify-content: space-bet
 footer :global(button) { padding-inline: 0.7rem; font-size: 0.9rem }
 .copy { background: var(--trim) }
 
-@media (orientation: portrait), (max-width: 560px) {
+@media (orientation: portrait), (max-width: 35em) {
   .topic { align-content: start }
 }

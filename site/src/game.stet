@@ -29,7 +29,8 @@ pub type Phase =
 
 pub var phase = Phase.welcome
 
-live saved = storage.slot(save.key, Save(), on.outside_change: leave())
+// Each screen says when a save has failed. The slot's own notice would lie over the building.
+live saved = storage.slot(save.key, Save(), shows_notice: false, on.outside_change: leave())
 pub live played: Week = @saved.value.week()
 pub live week_number: Number? = @saved.value.number()
 pub live is_save_unreadable: Bool = @saved.is_unreadable

@@ -158,3 +158,15 @@ test "erasing a week is refused while storage would go on holding its first 41 a
   expect tab.is_visible("Week 1 couldn't be erased, since storage is full.")
   expect tab.texts(css(".cards h3")) == ["Week 2", "Week 1"]
 }
+
+test "play says once that a save has failed, among its own words, until one succeeds" {
+  tab = open_with(week_of(8, picks: [0]))
+  tab.set_storage_full(true)
+  _ = give_answer(tab)
+  expect tab.texts(css(".caption, [role=alert]"))
+    == ["This browser's storage is full, or turned off. New answers may not be kept."]
+
+  tab.set_storage_full(false)
+  _ = give_answer(tab)
+  expect tab.has_text(css(".caption"), "The little squares") and not warns_of_storage(tab)
+}

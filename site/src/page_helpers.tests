@@ -150,10 +150,7 @@ pub fn leave_room(tab: BrowserTab, room: Int) {
   tab.store(:local, "filler", "x".repeat(5 * 1024 * 1024 - used - room))
 }
 
-// Whether the page says, in its own words or in Stet's, that something couldn't be saved.
-pub fn warns_of_storage(tab: BrowserTab) -> Bool {
-  ["storage is full", "couldn't be saved"].any(words => tab.screen().contains(words))
-}
+pub fn warns_of_storage(tab: BrowserTab) -> Bool { tab.screen().contains("storage is full") }
 
 // The weeks that have a page in storage, oldest first.
 pub fn filed_weeks(tab: BrowserTab) -> List<(Int, Week)> {

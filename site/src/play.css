@@ -1,3 +1,5 @@
+.words { display: contents }
+
 /* The height is fixed, so that the wheel below never moves under a finger. */
 .prompt {
   height: 5.25rem;
@@ -9,13 +11,15 @@
 
 .controls {
   container-type: inline-size;
+  flex: none;
   position: relative;
   width: min(100%, 46svh);
   margin-inline: auto;
 }
 
 /* This keeps its place while it's empty, for the same reason. */
-.caption { height: 2rem; margin-top: -0.4rem }
+.caption { order: 1; height: 2rem; margin-top: -0.4rem }
+.caption :global(.notice) { font-size: 0.78rem; line-height: 1.3 }
 
 /* Its words shrink with the wheel. Any that still spilled would take the ring's presses. */
 button.hub {
@@ -38,22 +42,25 @@ button.hub {
 button.hub:not(.primary, :disabled) { background: var(--trim); font-weight: 600 }
 button.hub:disabled { background: none; box-shadow: none; color: var(--dim); opacity: 1 }
 
-@media (max-height: 520px) {
+@media (max-height: 32.5em) {
   .controls { width: min(100%, 100svh - 12rem) }
   .prompt { height: 4rem }
 }
 
-@media (orientation: portrait), (max-width: 560px) {
+@media (orientation: portrait), (max-width: 35em) {
   .controls { width: min(100%, 56svh - 9.5rem) }
   .caption { margin-top: 0 }
   .prompt { height: 4rem }
   .prompt p { margin-top: 0.15rem; font-size: 0.875rem }
 }
 
-/* In a cramped window the words go last, where they can wrap without moving the wheel. */
-@media (max-height: 520px) and (max-width: 800px), (max-height: 300px) {
-  .controls { width: min(100%, max(7rem, 100svh - 6.5rem)) }
-  .prompt, .caption { order: 1; height: auto; margin-top: 0 }
+/* In a cramped window the words go last, where they can wrap and scroll without moving the wheel. */
+@media (max-height: 520px) and (max-width: 800px), (max-height: 19.5em),
+  (orientation: landscape) and (max-height: 32.5em) and (max-width: 50em) {
+  .controls { width: min(100%, max(7.5rem, 100svh - 6.5rem)) }
+  .words { display: flex; flex-direction: column; gap: 0.25rem; order: 1; overflow-y: auto }
+  .prompt, .caption { height: auto; margin-top: 0 }
+  .caption:has(:global(.notice)) { order: -1 }
   .prompt :global(h2) { font-size: 1.05rem }
   .prompt :global(p) { margin-top: 0.15rem; font-size: 0.8rem }
 }

@@ -3,6 +3,7 @@ import ./building { Building, Outline }
 import ./facade
 import ./game
 import ./hue
+import ./notice { Notice }
 import ./progress { Progress }
 import ./scene { Light, Room }
 import ./stage { Stage }
@@ -35,11 +36,19 @@ pub view Play() {
       </Building>
     }
     <Progress played={game.played} current={game.evening}/>
-    <div class="prompt" role="status"><Prompt evening={game.evening}/></div>
-    <div class="controls"><Controls/></div>
-    <div class="caption">
-      if game.phase is :revealed(given) { <MarksKey given={given}/> }
+    <div class="words">
+      <div class="prompt" role="status"><Prompt evening={game.evening}/></div>
+      <div class="caption">
+        if game.is_storage_full {
+          <Notice>
+            "This browser's storage is full, or turned off. New answers may not be kept."
+          </Notice>
+        } else if game.phase is :revealed(given) {
+          <MarksKey given={given}/>
+        }
+      </div>
     </div>
+    <div class="controls"><Controls/></div>
   </Stage>
 }
 

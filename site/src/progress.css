@@ -16,7 +16,8 @@ li[aria-current="step"] { color: var(--moonlight); font-weight: 700 }
 i { flex: 1; height: 6px; border-radius: 1px; background: var(--trim) }
 i.done { background: var(--moonlight) }
 
-@media (max-height: 520px) and (max-width: 480px) {
+@media (max-height: 520px) and (max-width: 480px),
+  (orientation: landscape) and (max-height: 32.5em) and (max-width: 30em) {
   .week { gap: 2px; font-size: 0.55rem }
   .pips { gap: 1px }
 }

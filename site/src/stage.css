@@ -43,11 +43,12 @@
 
 .snug .panel { gap: 0.9rem; padding-block: 1.4rem }
 
-@media (max-height: 520px) {
+/* The panel's sizes follow the browser's font, so the limits of each layout are in em too. */
+@media (max-height: 32.5em) {
   .panel { gap: 0.5rem; margin-block: 0.5rem; padding: 0.75rem 1.25rem }
 }
 
-@media (orientation: portrait), (max-width: 560px) {
+@media (orientation: portrait), (max-width: 35em) {
   .stage {
     grid-template: auto 1fr / minmax(0, 1fr);
     gap: 0;
@@ -74,7 +75,8 @@
 }
 
 /* A cramped window is too low to stack the building and the wheel, so they get half of it each. */
-@media (max-height: 520px) and (max-width: 800px), (max-height: 300px) {
+@media (max-height: 520px) and (max-width: 800px), (max-height: 19.5em),
+  (orientation: landscape) and (max-height: 32.5em) and (max-width: 50em) {
   .playing .stage { grid-template: auto / minmax(0, 1fr) min(50%, 27rem); gap: 0; padding: 0 }
   .playing .picture { position: sticky; height: 100svh; padding-top: 0.5rem }
 
@@ -82,6 +84,7 @@
     gap: 0.25rem;
     align-self: stretch;
     width: auto;
+    height: 100svh;
     margin: 0;
     padding: 0.25rem;
     border: none;

@@ -89,7 +89,7 @@ test "wherever an early pick lands, the page says where, and nothing about why" 
     key = "The little squares are the scene's colors. The outlined one was asked about."
       + if kind.1 { " The dashed one is like your pick." } else { "" }
     expect tab.texts(css(".panel > div"))
-      == ["{heading} It was You said {given.miss()}° apart", "Next", key]
+      == ["{heading} It was You said {given.miss()}° apart {key}", "Next"]
     tab.store(:local, "week", json.encode(so_far))
   }
 }

@@ -60,15 +60,15 @@ def pages(dice):
 
 
 def check_every_page(browser, screen):
+    """A page that scrolls is checked at both ends."""
     wrong = []
     for font, width, height in pages(random.Random(screen)):
         browser.set_font(font)
         browser.resize(width, height)
-        for top in [9999, 0]:
-            browser.run(f"scrollTo({{top: {top}, behavior: 'instant'}})")
-            if (faults := browser.run(f"[...{UNSEEN}, ...{MISPLACED}]")) != []:
-                wrong.append((font, width, height, faults))
-                break
+        faults = browser.run(f"""[...new Set([0, document.documentElement.scrollHeight - innerHeight])]
+          .flatMap(top => (scrollTo({{top, behavior: 'instant'}}), [...{UNSEEN}, ...{MISPLACED}]))""")
+        if faults != []:
+            wrong.append((font, width, height, faults))
     assert not wrong, f"{screen}: {len(wrong)} pages, such as {wrong[:3]}"
 
 
@@ -84,7 +84,7 @@ def check_words_follow_the_font(browser):
 
 
 with open_site() as browser:
-    # Storage is full, so that the answer brings a notice.
+    # Storage is full, so that there's a notice.
     load(browser, {"week": week_text([0] * 36)}, is_full=True)
     browser.wait_for("Carry on with Sunday")
     browser.click("Carry on with Sunday", then="Look up")
@@ -96,7 +96,18 @@ with open_site() as browser:
     browser.wait_for("That's it")
     check_every_page(browser, "picked")
     browser.press("Enter", "\r")
-    browser.wait_for("couldn't be saved")
+    browser.wait_for("° apart")
+    browser.wait_for("storage is full")
+    check_every_page(browser, "unsaved")
+
+    # This is the longest verdict, which the page only gives by chance.
+    browser.run("localStorage.removeItem('filler')")
+    browser.click("Next", then="Pick a color")
+    browser.press("ArrowRight")
+    browser.press("Enter", "\r")
+    browser.wait_for("The little squares")
+    browser.run("document.querySelector('h2').innerText = `That's like another window`;"
+                "document.querySelector('strong').innerText = '180° apart'")
     check_every_page(browser, "revealed")
 
     # With its timers stopped, a glimpse never ends, and nor does a toast.

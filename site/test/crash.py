@@ -1,11 +1,14 @@
 #!/usr/bin/env python3
 """Kills Chromium five seconds after the page has shown something as done, and opens it again."""
-import concurrent.futures, json, sys, time
+import concurrent.futures, json, time
 
-sys.dont_write_bytecode = True
-from on_screen import hurry, listed_weeks, load, new_profile, serve_site, visit, week_text
+from harness.chromium import new_profile, serve_site, visit
+from harness.game import erase_week, listed_weeks, load, week_text
 
-address = serve_site()
+
+def hurry(browser):
+    """Makes the page's waits twenty times shorter, until it's reloaded."""
+    browser.run("{ const wait = setTimeout; setTimeout = (then, ms, ...rest) => wait(then, ms / 20, ...rest) }")
 
 
 def give_answers(browser, count):
@@ -24,7 +27,7 @@ def give_answers(browser, count):
     browser.wait_for("° apart")
 
 
-def put_on_disk(profile, stored, is_full=False):
+def put_on_disk(address, profile, stored, is_full=False):
     """Chromium writes out its storage as it quits, but can miss a busy tab's last writes."""
     for _ in range(5):
         with visit(address + "nowhere", profile, shows="404") as browser:
@@ -38,18 +41,14 @@ def put_on_disk(profile, stored, is_full=False):
     raise AssertionError("the weeks never reached the disk")
 
 
-def erase(browser, number):
-    browser.click(f"Erase Week {number}", then=f"Erase Week {number}?")
-    browser.click("Erase it", then="My weeks")
-
-
-def check_a_finished_week_and_an_erasure(profile):
-    put_on_disk(profile, {"diary/1": week_text([90] * 42), "week": week_text([0] * 30)})
+def check_a_finished_week_and_an_erasure(address, profile):
+    stored = {"diary/1": week_text([90] * 42), "week": week_text([0] * 30)}
+    put_on_disk(address, profile, stored)
     with visit(address, profile, "Carry on with Saturday") as browser:
         give_answers(browser, 12)
         browser.click("Next", then="The building you remember")
         assert listed_weeks(browser) == [2, 1]
-        erase(browser, 1)
+        erase_week(browser, 1)
         finished = json.loads(browser.run("localStorage['diary/2']"))
         time.sleep(5)
 
@@ -58,7 +57,7 @@ def check_a_finished_week_and_an_erasure(profile):
         assert json.loads(browser.run("localStorage['diary/2']")) == finished
 
 
-def check_answers_and_giving_up(profile):
+def check_answers_and_giving_up(address, profile):
     with visit(address, profile, "Begin on Monday") as browser:
         give_answers(browser, 12)
         time.sleep(5)
@@ -73,13 +72,13 @@ def check_answers_and_giving_up(profile):
         browser.wait_for("Begin on Monday")
 
 
-def check_an_erasure_that_made_room(profile):
+def check_an_erasure_that_made_room(address, profile):
     """The crash may bring back the erased week's text, and with it the lack of room."""
     stored = {"diary/1": week_text([90] * 42), "diary/2": week_text([0] * 42)}
-    put_on_disk(profile, stored, is_full=True)
+    put_on_disk(address, profile, stored, is_full=True)
     with visit(address, profile, "Begin on Monday") as browser:
         assert listed_weeks(browser) == [2, 1]
-        erase(browser, 1)
+        erase_week(browser, 1)
         browser.click("Back", then="Begin on Monday")
         give_answers(browser, 12)
         time.sleep(5)
@@ -90,9 +89,14 @@ def check_an_erasure_that_made_room(profile):
 
 def run(check):
     with new_profile() as profile:
-        check(profile)
+        check(serve_site(), profile)
 
 
-with concurrent.futures.ThreadPoolExecutor() as pool:
-    list(pool.map(run, [check_a_finished_week_and_an_erasure, check_answers_and_giving_up,
-                        check_an_erasure_that_made_room]))
+def main():
+    with concurrent.futures.ThreadPoolExecutor() as pool:
+        list(pool.map(run, [check_a_finished_week_and_an_erasure, check_answers_and_giving_up,
+                            check_an_erasure_that_made_room]))
+
+
+if __name__ == "__main__":
+    main()

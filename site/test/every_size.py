@@ -1,10 +1,8 @@
 #!/usr/bin/env python3
 """Measures play in Chromium, with every font from 16 to 24 px, on pages of many sizes."""
-import random, sys
+import random
 
-sys.dont_write_bytecode = True
-from large_fonts import UNSEEN
-from on_screen import load, open_site, week_text
+from harness.game import UNSEEN, load, open_site, week_text
 
 # Lists what's wrong with the hub and the words. Those that are in a box that scrolls are cut off.
 MISPLACED = """(() => {
@@ -83,7 +81,7 @@ def check_words_follow_the_font(browser):
                for size, default in zip(sizes[font], sizes[16])), sizes
 
 
-with open_site() as browser:
+def check_a_question_and_its_answer(browser):
     # Storage is full, so that there's a notice.
     load(browser, {"week": week_text([0] * 36)}, is_full=True)
     browser.wait_for("Carry on with Sunday")
@@ -100,7 +98,7 @@ with open_site() as browser:
     browser.wait_for("storage is full")
     check_every_page(browser, "unsaved")
 
-    # This is the longest verdict, which the page only gives by chance.
+    # This is the longest feedback, which the page only gives by chance.
     browser.run("localStorage.removeItem('filler')")
     browser.click("Next", then="Pick a color")
     browser.press("ArrowRight")
@@ -110,6 +108,8 @@ with open_site() as browser:
                 "document.querySelector('strong').innerText = '180° apart'")
     check_every_page(browser, "revealed")
 
+
+def check_a_glimpse(browser):
     # With its timers stopped, a glimpse never ends, and nor does a toast.
     load(browser, {"week": week_text([0] * 42)})
     browser.wait_for("Copy my result")
@@ -119,3 +119,13 @@ with open_site() as browser:
     browser.click("Start a new week", then="Look up")
     browser.click("Look up", then="Watch the building")
     check_every_page(browser, "watching")
+
+
+def main():
+    with open_site() as browser:
+        check_a_question_and_its_answer(browser)
+        check_a_glimpse(browser)
+
+
+if __name__ == "__main__":
+    main()

@@ -1,35 +1,8 @@
 #!/usr/bin/env python3
 """Plays with a larger font in the browser's settings, which a page test can't set."""
-import concurrent.futures, json, math, sys, time
+import json, math, time
 
-sys.dont_write_bytecode = True
-from on_screen import load_week, open_site
-
-
-# Lists what a player can't see well enough.
-UNSEEN = """(() => {
-  const faults = new Set(), page = document.documentElement
-  const look = (name, least, part, points) => {
-    const [left, right] = [Math.min, Math.max].map(pick => pick(...points.map(it => it.x)))
-    if (right - left < least) faults.add(`${name} is too small`)
-    for (const {x, y} of points) {
-      if (x < 0 || y < 0 || x > page.clientWidth || y > page.clientHeight) faults.add(`${name} is out of view`)
-      else if (!document.elementFromPoint(x, y)?.closest(part)) faults.add(`${name} is covered`)
-    }
-  }
-
-  const windows = document.querySelectorAll('.dark-glass, .light')
-  if (windows.length != 42) faults.add('windows are missing')
-  for (const pane of windows) {
-    const {left, right, top, bottom} = pane.getBoundingClientRect()
-    look('a window', 12, '.building', [left, right].flatMap(x => [{x, y: top}, {x, y: bottom}]))
-  }
-
-  const ring = document.querySelector('.wheel').getScreenCTM()
-  look('the wheel', 100, '.controls', Array.from({length: 24}, (_, step) =>
-    new DOMPoint(0, -134).matrixTransform(ring.rotate(15 * step))))
-  return [...faults]
-})()"""
+from harness.game import UNSEEN, load_week, run_side_by_side
 
 
 def saved_picks(browser):
@@ -41,9 +14,7 @@ def press_wheel(browser, degrees, radius=111):
     x, y = radius * math.sin(math.radians(degrees)), -radius * math.cos(math.radians(degrees))
     point = browser.run(f"new DOMPoint({x}, {y}).matrixTransform("
                         "document.querySelector('.picker').getScreenCTM()).toJSON()")
-    for step in ["mousePressed", "mouseReleased"]:
-        browser.call("Input.dispatchMouseEvent", type=step, x=point["x"], y=point["y"],
-                     clickCount=1, button="left")
+    browser.press_with_mouse(point["x"], point["y"])
     # The page ignores a press that comes right after another.
     time.sleep(0.6)
 
@@ -92,19 +63,12 @@ def check_a_glimpse_can_be_seen(browser, width, height):
                         "1 lit, 1 outlined", "8 lit, 1 outlined"], (font, width, height, seen)
 
 
-def run(check, *page):
-    with open_site() as browser:
-        check(browser, *page)
-
-
 def main():
-    with concurrent.futures.ThreadPoolExecutor(4) as pool:
-        jobs = [pool.submit(run, check_changing_the_pick, *page)
-                for page in [(24, 853, 390), (20, 844, 320), (24, 844, 320)]]
-        jobs += [pool.submit(run, check_a_glimpse_can_be_seen, *page)
-                 for page in [(640, 600), (683, 650), (600, 530), (844, 320), (320, 200)]]
-        for job in jobs:
-            job.result()
+    jobs = [(check_changing_the_pick, *page)
+            for page in [(24, 853, 390), (20, 844, 320), (24, 844, 320)]]
+    jobs += [(check_a_glimpse_can_be_seen, *page)
+             for page in [(640, 600), (683, 650), (600, 530), (844, 320), (320, 200)]]
+    run_side_by_side(jobs)
 
 
 if __name__ == "__main__":

@@ -1,9 +1,9 @@
 import test_tabs { BrowserTab, css, open_tab, wait }
 
 import ./helpers { Player, swapping_week }
-import ./page_helpers {
-  answer_by_keys, answer_glimpse, lights_shown, open_after, open_with, saved_week,
-}
+import ./play_helpers { answer_question, watch_and_answer }
+import ./screen_helpers { lights_shown }
+import ./storage_helpers { open_after, open_with, saved_week }
 
 with test_tabs
 
@@ -30,7 +30,7 @@ test "every window and the whole wheel are in view together, on any screen" {
   tab.click("Carry on with Thursday")
   wait(1s)
   tab.click("Look up")
-  answer_glimpse(tab)
+  watch_and_answer(tab)
   expect is_in_view(tab, ".dark-glass, .light, .wheel", height)
 
   // The evening's summary may have been scrolled, which mustn't hide the next scene.
@@ -65,7 +65,7 @@ test "the windows and the wheel are big enough to use, and in view, in a window 
     expect_playable(tab, height)
     wait(3s)
     expect_playable(tab, height)
-    answer_by_keys(tab)
+    answer_question(tab)
     expect_playable(tab, height)
   }
 }

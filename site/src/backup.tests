@@ -1,47 +1,42 @@
-import test_tabs { BrowserTab, becomes_true, css, open_blank_tab, open_tab, wait }
+import test_tabs { becomes_true, css, open_blank_tab, open_tab, wait }
 
 import ./helpers { exact_week, fading_week, swapping_week, week_of }
-import ./page_helpers {
-  filed_weeks, give_answer, leave_room, listed_weeks, open_after, open_after_crash, open_with,
-  picks_of, saved_week, stored_texts, warns_of_storage,
+import ./play_helpers { play_next_glimpse, wait_and_click }
+import ./screen_helpers { listed_weeks, warns_of_storage }
+import ./storage_helpers {
+  filed_weeks, leave_room, numbers_filed, open_after, open_after_crash, open_with, picks_of,
+  saved_week, stored_texts,
 }
 
 with test_tabs
-
-fn press_all(tab: BrowserTab, buttons: [Str]) {
-  for button in buttons {
-    wait(1s)
-    tab.click(button)
-  }
-}
 
 test "after a crash, a finished week is kept, an erased one isn't, and no number is used again" {
   set_time_limit(120s)
   tab = open_after([fading_week(), week_of(30, picks: [0])])
   on_disk = stored_texts(tab)
   var picks = List.filled(30, 0)
-  for _ in 0..12 { picks.push(give_answer(tab)) }
-  press_all(tab, ["Next", "My diary", "Erase Week 1", "Erase it"])
+  for _ in 0..12 { picks.push(play_next_glimpse(tab)) }
+  wait_and_click(tab, ["Next", "My diary", "Erase Week 1", "Erase it"])
   wait(5s)
   tab.close()
 
   again = open_after_crash(on_disk)
-  press_all(again, ["My diary"])
+  wait_and_click(again, ["My diary"])
   expect again.texts(css(".cards h3")) == ["Week 2"] and picks_of(filed_weeks(again)[0].1) == picks
-  press_all(again, ["Back"])
-  for _ in 0..42 { _ = give_answer(again) }
-  expect filed_weeks(again).map(filed => filed.0) == [2, 3]
+  wait_and_click(again, ["Back"])
+  for _ in 0..42 { _ = play_next_glimpse(again) }
+  expect numbers_filed(again) == [2, 3]
 }
 
 test "a first visit's answers outlast a crash, and so does giving them up" {
   first = open_tab("/")
-  for _ in 0..12 { _ = give_answer(first) }
+  for _ in 0..12 { _ = play_next_glimpse(first) }
   first.close()
 
   second = open_after_crash(Map())
   expect second.is_visible("Carry on with Wednesday")
   on_disk = stored_texts(second)
-  press_all(second, ["Start a new week", "Erase and start"])
+  wait_and_click(second, ["Start a new week", "Erase and start"])
   second.close()
   expect open_after_crash(if each(true, false) { on_disk } else { Map() })
     .is_visible("Begin on Monday")
@@ -59,23 +54,23 @@ test "what was saved before there were backups carries over, even if storage is 
   for _ in 0..2 {
     tab.visit("/")
     expect tab.is_visible("Carry on with Thursday")
-    press_all(tab, ["My diary"])
+    wait_and_click(tab, ["My diary"])
     expect listed_weeks(tab) == ["Week 3: 53/46/1", "Week 1: 60/0/40"]
   }
 
   tab.store(:local, "filler", none)
-  press_all(tab, ["Back"])
-  for _ in 20..42 { _ = give_answer(tab) }
-  expect filed_weeks(tab).map(filed => filed.0) == [1, 3, 4]
+  wait_and_click(tab, ["Back"])
+  for _ in 20..42 { _ = play_next_glimpse(tab) }
+  expect numbers_filed(tab) == [1, 3, 4]
 }
 
 test "a week that there's no room to put back stays in the backup, while play goes on" {
   set_time_limit(120s)
   tab = open_with(week_of(41, picks: [0]))
   on_disk = stored_texts(tab)
-  _ = give_answer(tab)
+  _ = play_next_glimpse(tab)
   finished = saved_week(tab)
-  var picks: List<Int> = [give_answer(tab)]
+  var picks: List<Int> = [play_next_glimpse(tab)]
   tab.close()
 
   // Something else on the site has taken the room.
@@ -85,11 +80,11 @@ test "a week that there's no room to put back stays in the backup, while play go
   again.visit("/")
   expect becomes_true(5s, () => again.is_visible("Carry on with Monday"))
   expect warns_of_storage(again) and filed_weeks(again).is_empty()
-  picks.push(give_answer(again))
+  picks.push(play_next_glimpse(again))
 
   again.store(:local, "filler", none)
   if each(true, false) { again.reload() }
-  picks.push(give_answer(again))
+  picks.push(play_next_glimpse(again))
   expect filed_weeks(again) == [(1, finished)] and picks_of(saved_week(again)) == picks
   again.reload()
   expect again.is_visible("Carry on with Monday") and not warns_of_storage(again)

@@ -3,7 +3,8 @@ import json
 import test_tabs { BoundingBox, BrowserTab, css, open_blank_tab, wait }
 
 import ./helpers { mixed_picks, week_of }
-import ./page_helpers { outlined_room, start_playing, watch }
+import ./play_helpers { start_playing, watch }
+import ./screen_helpers { outlined_room }
 
 with test_tabs
 

@@ -1,4 +1,4 @@
-import ./helpers { week_about }
+import ./helpers { week_of }
 import ./week { Week }
 
 test "every lit window is asked about equally often" {
@@ -37,6 +37,8 @@ fn rooms_asked_after(played: Week) -> List<Int> {
 test "any window may be asked about, but the one that the latest answer was about" {
   (bottom_left, top_right) = (0, 41)
   expect rooms_asked_after(Week()) == List.filled_by(42, room => room)
-  expect rooms_asked_after(week_about([bottom_left])) == List.filled_by(41, room => room + 1)
-  expect rooms_asked_after(week_about([bottom_left, top_right])) == List.filled_by(41, room => room)
+  one_answer = week_of(1, picks: [0], rooms: [bottom_left])
+  expect rooms_asked_after(one_answer) == List.filled_by(41, room => room + 1)
+  two_answers = week_of(2, picks: [0], rooms: [bottom_left, top_right])
+  expect rooms_asked_after(two_answers) == List.filled_by(41, room => room)
 }

@@ -1,9 +1,8 @@
 import test_tabs { BrowserTab, css }
 
 import ./helpers { exact_week, fading_week, swapping_week, week_of }
-import ./page_helpers {
-  all_together, crowd_rows, listed_weeks, open_after, shares_in, store_answers,
-}
+import ./screen_helpers { all_together, crowd_rows, listed_weeks, shares_in }
+import ./storage_helpers { open_after, store_answers }
 import ./week { Week }
 
 with test_tabs

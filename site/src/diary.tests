@@ -3,22 +3,18 @@ import random
 import test_tabs { BrowserTab, css, open_tab, wait }
 
 import ./helpers { week_of }
-import ./page_helpers { answer_by_keys, filed_weeks, open_with, saved_week, store_answers }
+import ./play_helpers { answer_question, wait_and_click }
+import ./storage_helpers { filed_weeks, open_with, saved_week, store_answers }
 
 with test_tabs
 
 type Move = finish | finish_while_full | start_new_week | reload | erase | keep
 
-fn press(tab: BrowserTab, button: Str) {
-  wait(1s)
-  tab.click(button)
-}
-
 // Leaves a week of 41 answers in the save, whatever was there.
 fn start_new_week(tab: BrowserTab, other: BrowserTab) {
   size = saved_week(tab).answers.size
-  if size > 0 { press(tab, "Start a new week") }
-  if 0 < size < 42 { press(tab, "Erase and start") }
+  if size > 0 { wait_and_click(tab, ["Start a new week"]) }
+  if 0 < size < 42 { wait_and_click(tab, ["Erase and start"]) }
   store_answers(other, week_of(41, picks: [0]))
 }
 
@@ -33,13 +29,13 @@ test "every finished week is kept once, unchanged, until it's erased after a yes
     match move {
       :finish | :finish_while_full => {
         if saved_week(tab).answers.size != 41 { start_new_week(tab, other) }
-        for button in ["Carry on with Sunday", "Look up"] { press(tab, button) }
+        wait_and_click(tab, ["Carry on with Sunday", "Look up"])
         wait(4s)
         tab.set_storage_full(move == :finish_while_full)
-        answer_by_keys(tab)
-        press(tab, "Next")
+        answer_question(tab)
+        wait_and_click(tab, ["Next"])
         tab.set_storage_full(false)
-        if move == :finish_while_full { press(tab, "Start a new week") }
+        if move == :finish_while_full { wait_and_click(tab, ["Start a new week"]) }
         finished_count += 1
         (_, newest) = filed_weeks(tab).last() else panic("the week wasn't filed")
         expect newest.answers[..41] == week_of(41, picks: [0]).answers
@@ -51,11 +47,10 @@ test "every finished week is kept once, unchanged, until it's erased after a yes
       :erase | :keep => {
         if kept.is_empty() { continue }
         index = rng.below(kept.size)
-        press(tab, "My diary")
-        press(tab, "Erase Week {kept[index].0}")
-        press(tab, if move == :erase { "Erase it" } else { "Cancel" })
+        reply = if move == :erase { "Erase it" } else { "Cancel" }
+        wait_and_click(tab, ["My diary", "Erase Week {kept[index].0}", reply])
         if move == :erase { _ = kept.remove(index) }
-        if tab.is_visible("Back") { press(tab, "Back") }
+        if tab.is_visible("Back") { wait_and_click(tab, ["Back"]) }
       }
     }
 
@@ -64,6 +59,6 @@ test "every finished week is kept once, unchanged, until it's erased after a yes
   }
 
   if kept.is_empty() { return }
-  press(tabs[0], "My diary")
+  wait_and_click(tabs[0], ["My diary"])
   expect tabs[0].texts(css(".cards h3")) == kept.reversed().map(filed => "Week {filed.0}")
 }

@@ -1,10 +1,9 @@
 import test_tabs { BrowserTab, css, open_tab, wait }
 
 import ./helpers { exact_week, fading_week, mixed_picks, swapping_week, week_of }
-import ./page_helpers {
-  all_together, crowd_rows, filed_weeks, fill_of, finish_by_hand, give_last_answer, listed_weeks,
-  open_after, open_with, paint, shares_in, store_answers,
-}
+import ./play_helpers { carry_on_and_finish_week }
+import ./screen_helpers { all_together, crowd_rows, fill_of, listed_weeks, paint, shares_in }
+import ./storage_helpers { filed_weeks, numbers_filed, open_after, open_with, store_answers }
 
 with test_tabs
 
@@ -124,8 +123,9 @@ test "erasing the week just finished needs a yes, leads to the first screen and 
     tab.reload()
   }
 
-  finish_by_hand(tab)
-  expect filed_weeks(tab).map(filed => filed.0) == [1, 2, 3, 5]
+  store_answers(tab, week_of(41, picks: [0]))
+  carry_on_and_finish_week(tab)
+  expect numbers_filed(tab) == [1, 2, 3, 5]
 }
 
 test "erasing an older week changes no other, here or in a tab that has it open" {
@@ -148,7 +148,7 @@ test "erasing an older week changes no other, here or in a tab that has it open"
 
 test "an erased week doesn't come back from a save that still holds it" {
   tab = open_with(week_of(41, picks: [0]))
-  give_last_answer(tab)
+  carry_on_and_finish_week(tab)
   if each(true, false) { tab.click("Next") }
 
   // Another tab erases it, and is closed before it has changed the save.

@@ -1,7 +1,9 @@
 import test_tabs { BrowserTab, css, wait }
 
 import ./helpers { Player, fading_week, mixed_picks, week_of }
-import ./page_helpers { answer_glimpse, fill_of, open_with, paint, start_playing }
+import ./play_helpers { start_playing, watch_and_answer }
+import ./screen_helpers { fill_of, paint }
+import ./storage_helpers { open_with }
 
 with test_tabs
 
@@ -10,7 +12,7 @@ test "a whole week of true answers ends with every room sharp" {
   tab = start_playing()
   for evening in 0..7 {
     for glimpse in 0..6 {
-      answer_glimpse(tab, error: glimpse - 3)
+      watch_and_answer(tab, error: glimpse - 3)
       expect tab.count(css(".light")) == evening + 2
       tab.click("Next")
     }

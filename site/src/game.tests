@@ -2,9 +2,8 @@ import json
 import test_tabs { BrowserTab, css, open_blank_tab, open_tab, wait }
 
 import ./helpers { Player }
-import ./page_helpers {
-  answer_by_keys, answer_glimpse, open_with, pick_hue, saved_week, start_playing, watch,
-}
+import ./play_helpers { answer_question, pick_hue, start_playing, watch, watch_and_answer }
+import ./storage_helpers { open_with, saved_week }
 
 with test_tabs
 
@@ -12,7 +11,7 @@ fn answer_count(tab: BrowserTab) -> Int { tab.count(css(".pips .done")) }
 
 test "answers outlast a reload, and a question that wasn't answered is dropped" {
   tab = start_playing()
-  answer_glimpse(tab)
+  watch_and_answer(tab)
   tab.click("Next")
   _ = watch(tab)
   tab.reload()
@@ -62,7 +61,7 @@ test "a damaged save gives a fresh start, says so until an answer is saved, and 
   tab.click("Begin on Monday")
   tab.click("Look up")
   _ = watch(tab)
-  answer_by_keys(tab)
+  answer_question(tab)
   tab.reload()
   expect tab.is_visible("Carry on with Monday") and not tab.is_visible(unreadable_notice)
   expect saved_week(tab).answers.size == 1 and tab.stored(:local, "week.unread") == damaged
@@ -89,19 +88,19 @@ test "a tab that still has its week doesn't say that it starts afresh when the s
 test "the game goes on when the browser's storage is full" {
   tab = start_playing()
   tab.set_storage_full(true)
-  answer_glimpse(tab)
+  watch_and_answer(tab)
   tab.click("Next")
-  answer_glimpse(tab)
+  watch_and_answer(tab)
   expect answer_count(tab) == 2
 }
 
 test "when two tabs are playing, an answer in one takes back the other's question" {
   (first, second) = (start_playing(), start_playing())
-  answer_glimpse(first)
+  watch_and_answer(first)
   expect second.count(css(".outline")) == 0
   second.click("Carry on with Monday")
   second.click("Look up")
-  answer_glimpse(second)
+  watch_and_answer(second)
   expect answer_count(second) == 2 and first.is_visible("Carry on with Monday")
 }
 
@@ -129,7 +128,7 @@ fn play_until(stop: Stop) -> BrowserTab {
     else => 4s
   })
 
-  if stop is :revealed | :nightfall { answer_by_keys(tab) }
+  if stop is :revealed | :nightfall { answer_question(tab) }
   if stop == :nightfall { tab.click("Next") }
   tab
 }
@@ -147,7 +146,7 @@ test "when another tab starts a new week, nothing of the old one comes back" {
   wait(1s)
   tab.click("Look up")
   expect watch(tab).size == 2
-  answer_by_keys(tab)
+  answer_question(tab)
   expect saved_week(other).answers.size == 1
 }
 
@@ -156,7 +155,7 @@ test "an answer is added after those that another tab has given unheard" {
   _ = watch(tab)
   theirs = Player {}.play(3, seed: 1)
   tab.store(:local, "week", json.encode(theirs), is_heard: false)
-  answer_by_keys(tab)
+  answer_question(tab)
   answers = saved_week(tab).answers
   expect answers.size == 4 and answers[..3] == theirs.answers
 }

@@ -15,17 +15,6 @@ pub fn answer_to(hues: [Hue], picked: Hue, first_room: Room = 0) -> Answer {
   Answer { question: question else panic("those hues don't make a scene"), picked }
 }
 
-// A week of exact answers about these rooms. Each is lit with the rooms that follow it.
-pub fn week_about(rooms: [Room]) -> Week {
-  var played = Week()
-  for glimpse, room in rooms {
-    hues = List<Hue>.filled_by(week.evening_of(glimpse).crowd, i => i * 45)
-    expect played.record(answer_to(hues, picked: 0, first_room: room))
-  }
-
-  played
-}
-
 // A simulated player, who borrows and guesses with these chances, and has this much blur. They hold
 // only so many of a scene's windows, and guess at any other.
 pub data Player { swaps: F64 = 0.0, guesses: F64 = 0.0, blur: F64 = 0.0, holds: Int = 8 }
@@ -57,12 +46,14 @@ fn Player.pick(self, question: Question, edit rng: Rng) -> Hue {
 }
 
 // A week whose colors are 45° apart from 0, which is the one that's asked about each time. The
-// picks go round the list that's given.
-pub fn week_of(glimpses: Int, picks: [Hue]) -> Week {
+// picks and the rooms that are asked about go round their lists. Each room is lit with those that
+// follow it.
+pub fn week_of(glimpses: Int, picks: [Hue], rooms: List<Room> = [0]) -> Week {
   var played = Week()
   for glimpse in 0..glimpses {
     hues = List<Hue>.filled_by(week.evening_of(glimpse).crowd, i => i * 45)
-    expect played.record(answer_to(hues, picks[glimpse % picks.size]))
+    (picked, room) = (picks[glimpse % picks.size], rooms[glimpse % rooms.size])
+    expect played.record(answer_to(hues, picked, first_room: room))
   }
 
   played

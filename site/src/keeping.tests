@@ -4,9 +4,10 @@ import random
 import test_tabs { BrowserTab, css, open_blank_tab, open_tab, wait }
 
 import ./helpers { exact_week, week_of }
-import ./page_helpers {
-  Texts, filed_weeks, give_answer, leave_room, open_after, open_after_crash, stored_texts, picks_of,
-  saved_week, warns_of_storage,
+import ./play_helpers { play_next_glimpse, wait_and_click }
+import ./screen_helpers { warns_of_storage }
+import ./storage_helpers {
+  Texts, filed_weeks, leave_room, open_after, open_after_crash, picks_of, saved_week, stored_texts,
 }
 import ./week { Week }
 
@@ -33,11 +34,6 @@ fn Record.erase(edit self, index: Int) -> Int {
 fn stored_record(tab: BrowserTab, last_number: Int) -> Record {
   diary = filed_weeks(tab).map(filed => (filed.0, picks_of(filed.1)))
   Record { diary, last_number, picks: picks_of(saved_week(tab)) }
-}
-
-fn press(tab: BrowserTab, button: Str) {
-  wait(1s)
-  tab.click(button)
 }
 
 // Whether the tab has this many answers, as far as its screen says.
@@ -70,20 +66,20 @@ test "whatever failed before, what's done with room reaches the other tab, and o
     match move {
       :answer | :answer_while_full => {
         tab.set_storage_full(move == :answer_while_full)
-        known[i].answer(give_answer(tab))
+        known[i].answer(play_next_glimpse(tab))
         tab.set_storage_full(false)
       }
       :give_up => {
         if known[i].picks.size is 0 | 42 or not tab.is_visible("Start a new week") { continue }
-        for button in ["Start a new week", "Erase and start"] { press(tab, button) }
+        wait_and_click(tab, ["Start a new week", "Erase and start"])
         known[i].picks.clear()
       }
       :erase => {
         // An erasure has the other tab try its save again, which the record doesn't follow.
         if has_failed[1 - i] or not tab.is_visible("My diary") { continue }
         number = known[i].erase(rng.below(known[i].diary.size))
-        for button in ["My diary", "Erase Week {number}", "Erase it"] { press(tab, button) }
-        if tab.is_visible("Back") { press(tab, "Back") }
+        wait_and_click(tab, ["My diary", "Erase Week {number}", "Erase it"])
+        if tab.is_visible("Back") { wait_and_click(tab, ["Back"]) }
       }
       :reload => {
         tab.reload()
@@ -112,7 +108,7 @@ test "whatever failed before, what's done with room reaches the other tab, and o
 
 // Says yes to the question about erasing a week. Returns false if the page refused, and said so.
 fn erases(tab: BrowserTab, number: Int) -> Bool {
-  press(tab, "Erase it")
+  wait_and_click(tab, ["Erase it"])
   is_refused = tab.screen().contains("Week {number} couldn't be erased")
 
   // The refusal has to go, or it would be taken for the next.
@@ -143,13 +139,13 @@ test "however little room there is, an erasure is refused, or none of its answer
   weeks = [week_of(42, picks: [90]), week_of(42, picks: [180])]
   (number, stored, later_weeks) = each((1, 41, 1), (2, 40, 0), (2, 41, 1), (2, 42, 0), (2, 42, 1))
   tab = open_with_no_room(weeks[0], week_of(stored, picks: [180]))
-  for _ in stored..42 * (1 + later_weeks) { _ = give_answer(tab) }
-  if tab.is_visible("Next") { press(tab, "Next") }
-  press(tab, "My diary")
+  for _ in stored..42 * (1 + later_weeks) { _ = play_next_glimpse(tab) }
+  if tab.is_visible("Next") { wait_and_click(tab, ["Next"]) }
+  wait_and_click(tab, ["My diary"])
   listed = tab.texts(css(".cards h3"))
   for room in [0, 10, 20, 60, 200, 600, 20000] {
     leave_room(tab, room)
-    press(tab, "Erase Week {number}")
+    wait_and_click(tab, ["Erase Week {number}"])
     if erases(tab, number) {
       expect not comes_back(tab, weeks[number - 1])
       return
@@ -164,8 +160,8 @@ test "however little room there is, an erasure is refused, or none of its answer
 test "an unsaved week isn't called erased if another tab has meanwhile carried on with it" {
   tab = open_after([exact_week(), week_of(40, picks: [180])])
   tab.set_storage_full(true)
-  for _ in 0..2 { _ = give_answer(tab) }
-  for button in ["Next", "My diary", "Erase Week 2"] { press(tab, button) }
+  for _ in 0..2 { _ = play_next_glimpse(tab) }
+  wait_and_click(tab, ["Next", "My diary", "Erase Week 2"])
   tab.set_storage_full(false)
   theirs = week_of(41, picks: [180])
   tab.store(:local, "week", json.encode(theirs), is_heard: each(true, false))

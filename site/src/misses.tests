@@ -1,7 +1,8 @@
 import test_tabs { css }
 
 import ./helpers { mixed_picks, week_of }
-import ./page_helpers { fill_of, open_with, paint }
+import ./screen_helpers { fill_of, paint }
+import ./storage_helpers { open_with }
 
 with test_tabs
 

@@ -2,7 +2,8 @@ import json
 import test_tabs { BrowserTab, wait }
 
 import ./helpers { week_of }
-import ./page_helpers { answer_by_keys, filed_weeks, open_with, saved_week, watch }
+import ./play_helpers { answer_question, watch }
+import ./storage_helpers { filed_weeks, open_with, saved_week }
 
 with test_tabs
 
@@ -67,7 +68,7 @@ test "one yes is enough, even if the last answer couldn't be saved or the save i
   tab.click("Carry on with Tuesday")
   tab.click("Look up")
   _ = watch(tab)
-  answer_by_keys(tab)
+  answer_question(tab)
   tab.click("Next")
   if not is_full { tab.store(:local, "week", "damaged") }
 

@@ -3,10 +3,9 @@ import test_tabs { BrowserTab, css, wait }
 import ./breakdown
 import ./causes { Cause }
 import ./helpers { Player, week_of }
-import ./page_helpers {
-  answer_by_keys, answer_glimpse, fill_of, lights_shown, number_in, open_with, paint, saved_week,
-  start_playing, watch,
-}
+import ./play_helpers { answer_question, start_playing, watch, watch_and_answer }
+import ./screen_helpers { fill_of, lights_shown, number_in, paint }
+import ./storage_helpers { open_with, saved_week }
 
 with test_tabs
 
@@ -15,7 +14,7 @@ fn finish_evening(played: Week) -> BrowserTab {
   tab = open_with(played)
   tab.click("Carry on with {played.latest_evening().title}")
   tab.click("Look up")
-  answer_glimpse(tab, error: 10)
+  watch_and_answer(tab, error: 10)
   expect tab.texts(css("[aria-current=step]")) == [played.latest_evening().short_title()]
   tab.click("Next")
   tab
@@ -56,7 +55,7 @@ test "no screen has a breakdown until the 24th answer is in" {
     expect has_no_breakdown(tab)
     _ = watch(tab)
     expect has_no_breakdown(tab)
-    answer_by_keys(tab)
+    answer_question(tab)
     if count < 24 { expect has_no_breakdown(tab) }
     tab.click("Next")
     if count == 24 or count % 6 != 0 { continue }

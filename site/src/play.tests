@@ -2,9 +2,9 @@ import json
 import test_tabs { css, wait }
 
 import ./helpers { Player }
-import ./page_helpers {
-  answer_by_keys, as_drawn, open_with, outlined_room, saved_week, start_playing, watch,
-}
+import ./play_helpers { answer_question, start_playing, watch }
+import ./screen_helpers { as_drawn, outlined_room }
+import ./storage_helpers { open_with, saved_week }
 
 with test_tabs
 
@@ -48,7 +48,7 @@ test "every side of the die comes up, and its window is outlined in the scene th
     wait(1s)
     tab.click("Look up")
     (lights, room) = (watch(tab), outlined_room(tab))
-    answer_by_keys(tab)
+    answer_question(tab)
 
     question = saved_week(tab).answers[so_far.answers.size].question
     expect as_drawn(question.scene.lights) == as_drawn(lights)
@@ -69,7 +69,7 @@ test "each glimpse of an evening has its own rooms and its own colors" {
     lights = watch(tab)
     rooms.add(lights.map(light => light.room))
     hues.add(lights.map(light => Int(light.hue)).sorted())
-    answer_by_keys(tab)
+    answer_question(tab)
     tab.click("Next")
   }
 

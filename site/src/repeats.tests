@@ -2,12 +2,11 @@
 import json
 import test_tabs { BrowserTab, css, open_tab, wait }
 
-import ./helpers { week_about }
-import ./page_helpers {
-  answer_by_keys, listed_weeks, open_with, outlined_room, saved_week, shares_in, start_playing,
-  watch,
-}
+import ./helpers { week_of }
+import ./play_helpers { answer_question, start_playing, watch }
 import ./scene { Room }
+import ./screen_helpers { listed_weeks, outlined_room, shares_in }
+import ./storage_helpers { open_with, saved_week }
 import ./week { Week }
 
 with test_tabs
@@ -36,7 +35,7 @@ fn look_up_after(tab: BrowserTab, button: Str) -> Glimpse {
 const sunday_tries = 30
 
 fn saturday_night(before_last: Room, last: Room) -> Week {
-  week_about(List.filled(35, before_last) + [last])
+  week_of(36, picks: [0], rooms: List.filled(35, before_last) + [last])
 }
 
 test "all week, the window just answered for is never lit next, even if storage is full" {
@@ -45,7 +44,7 @@ test "all week, the window just answered for is never lit next, even if storage 
   tab.set_storage_full(each(false, true))
   var latest = seen_in(tab)
   for glimpse in 1..42 {
-    answer_by_keys(tab)
+    answer_question(tab)
     tab.click("Next")
     evening = week.evening_of(glimpse)
     next = if glimpse % 6 == 0 {
@@ -96,7 +95,7 @@ test "two open tabs that take turns each keep the window of the other's answer d
       tab = tabs[turn % 2]
       next = look_up_after(tab, "Carry on with Sunday")
       expect not next.lit.has(latest)
-      answer_by_keys(tab)
+      answer_question(tab)
       latest = next.outlined
     }
 
@@ -107,7 +106,7 @@ test "two open tabs that take turns each keep the window of the other's answer d
 
 test "a new week may begin with the window that the last one ended with" {
   set_time_limit(240s)
-  finished = week_about(List.filled(42, bottom_left))
+  finished = week_of(42, picks: [0], rooms: [bottom_left])
   tab = open_with(finished)
   var tries = 1
   while not look_up_after(tab, "Start a new week").lit.has(bottom_left) {
@@ -121,16 +120,16 @@ test "a new week may begin with the window that the last one ended with" {
 test "two tabs that answer for one window before they hear of each other keep both answers" {
   tab = start_playing()
   room = Room.of(seen_in(tab).outlined) else panic("the outline is round a room")
-  theirs = week_about([room])
+  theirs = week_of(1, picks: [0], rooms: [room])
   tab.store(:local, "week", json.encode(theirs), is_heard: false)
-  answer_by_keys(tab)
+  answer_question(tab)
   answers = saved_week(tab).answers
   expect answers.map(given => given.question.target().room) == [room, room]
   expect answers[0] == theirs.answers[0]
 }
 
 test "a finished week that's all repeats opens and counts as any other" {
-  repeats = week_about(List.filled(42, bottom_left))
+  repeats = week_of(42, picks: [0], rooms: [bottom_left])
   tab = open_with(repeats)
   expect shares_in(tab, ".shares strong") == "100/0/0"
   expect tab.texts(css(".tally span")) == ["42 sharp", "0 swapped", "0 blank"]
@@ -140,11 +139,11 @@ test "a finished week that's all repeats opens and counts as any other" {
 }
 
 test "an unfinished week that's all repeats carries on" {
-  repeats = week_about(List.filled(30, bottom_left))
+  repeats = week_of(30, picks: [0], rooms: [bottom_left])
   tab = open_with(repeats)
   next = look_up_after(tab, "Carry on with Saturday")
   expect next.lit.size == 7 and not next.lit.has(bottom_left)
-  answer_by_keys(tab)
+  answer_question(tab)
   answers = saved_week(tab).answers
   expect answers.size == 31 and answers[..30] == repeats.answers
 }

@@ -1,9 +1,8 @@
 import test_tabs { css, open_tab, wait }
 
 import ./helpers { exact_week, fading_week, week_of }
-import ./page_helpers {
-  filed_weeks, finish_by_hand, give_last_answer, open_with, saved_week, store_answers,
-}
+import ./play_helpers { carry_on_and_finish_week }
+import ./storage_helpers { filed_weeks, open_with, saved_week, store_answers }
 
 with test_tabs
 
@@ -22,7 +21,7 @@ test "a week is filed with its 42nd answer, and not before" {
   tab = open_with(week_of(41, picks: [0]))
   other = open_tab("/")
   expect filed_weeks(tab).is_empty()
-  give_last_answer(tab)
+  carry_on_and_finish_week(tab)
   expect tab.is_visible("Next") and other.is_visible("The building you remember")
   finished = saved_week(tab)
   expect filed_weeks(tab) == [(1, finished)]
@@ -74,6 +73,7 @@ test "a damaged save costs the diary no week, and no number is used again" {
   tab.reload()
   expect tab.is_visible("Your saved week couldn't be read, so this one starts afresh.")
   tab.store(:local, "week", none)
-  finish_by_hand(tab)
+  store_answers(tab, week_of(41, picks: [0]))
+  carry_on_and_finish_week(tab)
   expect filed_weeks(tab) == [(1, exact_week()), (2, saved_week(tab))]
 }

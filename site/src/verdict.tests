@@ -2,11 +2,10 @@ import json
 import test_tabs { css, wait }
 
 import ./helpers { Player }
-import ./page_helpers {
-  answer_by_keys, fill_of, lights_shown, open_with, outlined_room, paint, pick_hue, rotation_of,
-  saved_week, start_playing, target_among, watch,
-}
+import ./play_helpers { answer_question, pick_hue, start_playing, watch }
 import ./scene { Light }
+import ./screen_helpers { fill_of, lights_shown, outlined_room, paint, rotation_of, target_among }
+import ./storage_helpers { open_with, saved_week }
 
 with test_tabs
 
@@ -38,7 +37,7 @@ test "the squares' key shows under the wheel after an answer, and doesn't move i
   wheel = tab.bounding_box(css(".controls"))
   expect tab.count(css(".marks-key")) == 0
 
-  answer_by_keys(tab)
+  answer_question(tab)
   key = tab.bounding_box(css(".marks-key"))
   expect tab.bounding_box(css(".controls")) == wheel
   expect wheel.y + wheel.height <= key.y and key.y + key.height <= F64(height)

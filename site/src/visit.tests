@@ -1,7 +1,8 @@
 import test_tabs { css }
 
 import ./helpers { Player, mixed_picks, week_of }
-import ./page_helpers { fill_of, number_in, open_with, paint, rotation_of }
+import ./screen_helpers { fill_of, number_in, paint, rotation_of }
+import ./storage_helpers { open_with }
 
 with test_tabs
 

@@ -2,11 +2,9 @@ import json
 import random
 import test_tabs { BrowserTab, css, wait }
 
-import ./page_helpers {
-  answer_by_keys, fill_of, lights_shown, outlined_room, paint, pick_hue, point_at_hue, rotation_of,
-  start_playing, watch,
-}
+import ./play_helpers { answer_question, pick_hue, point_at_hue, start_playing, watch }
 import ./scene { Light }
+import ./screen_helpers { fill_of, lights_shown, outlined_room, paint, rotation_of }
 import ./week { Week }
 
 with test_tabs
@@ -89,7 +87,7 @@ test "the wheel is turned every way, and stays put while the answer is shown" {
 
     turn = rotation_of(tab, ".ring")
     quarters.add(turn / 90)
-    answer_by_keys(tab)
+    answer_question(tab)
     expect tab.is_visible("Next") and rotation_of(tab, ".ring") == turn
 
     tab.store(:local, "week", json.encode(Week()))

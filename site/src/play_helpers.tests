@@ -3,7 +3,7 @@ import test_tabs { BrowserTab, css, open_tab, wait }
 
 import ./hue { Hue }
 import ./scene { Light }
-import ./screen_helpers { lights_shown, number_in, rotation_of, target_among }
+import ./screen_helpers { is_read_back_exactly, lights_shown, number_in, rotation_of, target_among }
 
 // Waits before each button, since the page ignores a press that comes right after another.
 pub fn wait_and_click(tab: BrowserTab, buttons: [Str]) {
@@ -29,6 +29,25 @@ pub fn watch(tab: BrowserTab) -> List<Light> {
   lights
 }
 
+// The same, for a test that needs the scene's very hues. If one of them can't be read back exactly,
+// it looks away, which throws that glimpse away, and takes another.
+pub fn watch_for_exact_hues(tab: BrowserTab) -> List<Light> {
+  for _ in 0..50 {
+    wait(1s)
+    lights = lights_shown(tab)
+    if lights.all(light => is_read_back_exactly(light.hue)) {
+      wait(2.3s)
+      return lights
+    }
+
+    tab.hide()
+    tab.show()
+    wait_and_click(tab, ["Look up"])
+  }
+
+  panic("no scene could be read back exactly")
+}
+
 // Moves the pointer to where a hue is drawn on the wheel.
 pub fn point_at_hue(tab: BrowserTab, shade: Hue, radius: F64 = 111.0) {
   angle = F64(shade + rotation_of(tab, ".ring")).to_radians()
@@ -49,9 +68,9 @@ pub fn answer_question(tab: BrowserTab) {
   wait(1s)
 }
 
-// Sits through a glimpse that has just begun, and answers `error` degrees from the truth.
+// Sits through a glimpse that has just begun, and answers exactly `error` degrees from the truth.
 pub fn watch_and_answer(tab: BrowserTab, error: Int = 0) {
-  target = target_among(tab, watch(tab))
+  target = target_among(tab, watch_for_exact_hues(tab))
   pick_hue(tab, hue.turn(target.hue, error))
   tab.click("That's it")
   wait(1s)

@@ -23,7 +23,8 @@ pub fn paint(shade: Hue) -> Text { "{hue.color(shade)}ff" }
 
 const paints = List.filled_by(360, shade => paint(shade))
 
-// The windows that are lit, with their hues read back from the colors that are drawn.
+// The windows that are lit, with their hues read back from the colors that are drawn. Two hues can
+// share a paint, as 74° and 75° do, and the second is then read back a degree out.
 pub fn lights_shown(tab: BrowserTab) -> List<Light> {
   var lights = List<Light>()
   for room in 0..42 {
@@ -36,8 +37,9 @@ pub fn lights_shown(tab: BrowserTab) -> List<Light> {
   lights
 }
 
-// Lights in a form that can be compared with those that were shown. A few hues share their paint
-// with the next, and so are read back a degree out.
+pub fn is_read_back_exactly(shade: Hue) -> Bool { paints.count(it => it == paints[shade]) == 1 }
+
+// Lights in a form that can be compared with those that were shown, whatever their hues.
 pub fn as_drawn(lights: [Light]) -> List<(Int, Text)> {
   lights.map(light => (Int(light.room), paint(light.hue))).sorted()
 }

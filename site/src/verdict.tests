@@ -2,7 +2,7 @@ import json
 import test_tabs { css, wait }
 
 import ./helpers { Player }
-import ./play_helpers { answer_question, pick_hue, start_playing, watch }
+import ./play_helpers { answer_question, pick_hue, start_playing, watch, watch_for_exact_hues }
 import ./scene { Light }
 import ./screen_helpers { fill_of, lights_shown, outlined_room, paint, rotation_of, target_among }
 import ./storage_helpers { open_with, saved_week }
@@ -14,7 +14,7 @@ expect [0, 5, 6, 30, 31, 180].map(miss => praise(miss))
 
 test "an answer brings the lights back, and shows how far off it was" {
   tab = start_playing()
-  lights = watch(tab)
+  lights = watch_for_exact_hues(tab)
   target = target_among(tab, lights)
   picked = hue.turn(target.hue, -12)
   pick_hue(tab, picked)
@@ -45,7 +45,7 @@ test "the squares' key shows under the wheel after an answer, and doesn't move i
 
 test "a pick that's like another window points that window out" {
   tab = start_playing()
-  lights = watch(tab)
+  lights = watch_for_exact_hues(tab)
   other = lights.first_where(light => light.room != outlined_room(tab)) else panic("two are lit")
   pick_hue(tab, other.hue)
   tab.click("That's it")

@@ -1,4 +1,4 @@
-import test_tabs { BrowserTab, css, open_tab, wait }
+import test_tabs { BrowserTab, css, open_blank_tab, open_tab, wait }
 
 import ./helpers { Player, swapping_week }
 import ./play_helpers { answer_question, watch_and_answer }
@@ -17,6 +17,18 @@ test "the first screen acts out a glimpse" {
   wait(2s)
   expect tab.count(css(".light")) == 8 and tab.count(css(".outline")) == 0
   expect lights_shown(tab) != first
+}
+
+test "with reduced motion, the first screen keeps its eight lights, and outlines none" {
+  tab = open_blank_tab()
+  tab.set_reduced_motion(true)
+  tab.visit("/")
+  first = lights_shown(tab)
+  expect first.size == 8
+  for _ in 0..12 {
+    wait(1s)
+    expect lights_shown(tab) == first and tab.count(css(".outline")) == 0
+  }
 }
 
 fn is_in_view(tab: BrowserTab, selector: Str, height: Int) -> Bool {

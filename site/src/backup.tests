@@ -123,3 +123,19 @@ test "a visit with no room for the stamp doesn't later undo what an older page h
   wait(5s)
   expect again.is_visible("Carry on with Thursday") and not warns_of_storage(again)
 }
+
+test "a crash puts back a damaged save that was set aside, but nothing of another page's" {
+  tab = open_blank_tab()
+  tab.store(:local, "week", "damaged")
+  tab.store(:local, "other", "another page's")
+  tab.visit("/")
+  _ = play_next_glimpse(tab)
+  wait(5s)
+  tab.close()
+
+  again = open_after_crash(Map())
+  expect again.is_visible("Carry on with Monday")
+  expect again.stored(:local, "week.unread") == "damaged" and again.stored(:local, "other") is none
+  again.click("Start a new week")
+  expect again.is_visible("This erases your 1 answer.")
+}

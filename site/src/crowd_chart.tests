@@ -88,3 +88,9 @@ test "the ending points to the diary" {
   tab = open_after([fading_week()])
   expect tab.has_text(css(".pointer"), "Your diary shows what the crowd did to your memory.")
 }
+
+test "the chart says that its rows get finer, until there's one for each evening" {
+  (weeks, says_so) = each((1, true), (3, true), (4, false))
+  tab = diary_of(List.filled(weeks, exact_week()))
+  expect tab.has_text(css(".note"), "The rows get finer as weeks add up.") == says_so
+}

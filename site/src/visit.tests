@@ -76,6 +76,18 @@ test "the arrow keys go from room to room, and stop at the walls" {
   expect tab.is_focused(css("#door-13"))
 }
 
+test "Enter or Space opens the room that has the focus, and the arrows stop at the far corner" {
+  tab = open_with(week_of(42, mixed_picks))
+  expect tab.texts(css("[role=tab][aria-selected=true]")) == ["Shares"]
+  tab.press_in(css("#door-0"), each("enter", "space"))
+  expect tab.texts(css("[role=tab][aria-selected=true]")) == ["Rooms"]
+  expect tab.texts(css("h3")) == ["Monday, glimpse 1: sharp"]
+
+  for _ in 0..7 { tab.press("up") }
+  for _ in 0..6 { tab.press("right") }
+  expect tab.texts(css("h3")) == ["Sunday, glimpse 6: sharp"] and tab.is_focused(css("#door-41"))
+}
+
 test "Alt+Left leaves the chosen room as it is" {
   tab = open_with(week_of(42, mixed_picks))
   tab.click("Monday, glimpse 4: sharp")

@@ -177,3 +177,19 @@ test "Alt, Ctrl or Meta with Left leaves the pick where it is" {
   tab.press("shift+left")
   expect picked(tab) == 212
 }
+
+fn spoken_value(tab: BrowserTab) -> Text? { tab.attribute(css(".picker"), "aria-valuetext") }
+
+test "the right button picks nothing, and the wheel says what's picked as Up and Down move it" {
+  tab = at_a_question()
+  point_at_hue(tab, 200)
+  tab.right_click(css(".picker"))
+  expect tab.count(css(".knob")) == 0 and spoken_value(tab) == "No color yet"
+
+  pick_hue(tab, 200)
+  expect spoken_value(tab) == "teal, 200°"
+  tab.press("up")
+  expect spoken_value(tab) == "sky blue, 206°"
+  for _ in 0..2 { tab.press("down") }
+  expect spoken_value(tab) == "teal, 194°"
+}

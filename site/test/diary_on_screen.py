@@ -1,6 +1,6 @@
 #!/usr/bin/env python3
 """Tries the diary in Chromium, for what needs real pixels, storage, a mouse or a clock."""
-import json, random, time
+import random, time
 
 from harness.chromium import lightness_and_hue
 from harness.game import check_shortcuts, erase_week, listed_weeks, load, load_week, open_site
@@ -76,7 +76,7 @@ def check_the_night_reaches_the_bottom(browser):
 def point_in(browser, selector, across=0.5):
     """Scrolls to the page's end, and returns a point that's halfway down an element."""
     browser.run("scrollTo({top: document.body.scrollHeight, behavior: 'instant'})")
-    box = browser.run(f"document.querySelector({json.dumps(selector)}).getBoundingClientRect().toJSON()")
+    box = browser.box(selector)
     return box["x"] + box["width"] * across, box["y"] + box["height"] / 2
 
 

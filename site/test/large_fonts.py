@@ -63,12 +63,41 @@ def check_a_glimpse_can_be_seen(browser, width, height):
                         "1 lit, 1 outlined", "8 lit, 1 outlined"], (font, width, height, seen)
 
 
+def place_by_wheel(browser, selector):
+    """Whether an element is wholly above the wheel, below it or beside it."""
+    box, wheel = browser.box(selector), browser.box(".wheel")
+    if box["bottom"] <= wheel["top"]:
+        return "above"
+    if box["top"] >= wheel["bottom"]:
+        return "below"
+    return "beside" if box["right"] <= wheel["left"] else "over"
+
+
+def check_where_the_layouts_change(browser):
+    load_week(browser, 36)
+    browser.wait_for("Carry on with Sunday")
+    browser.click("Carry on with Sunday", then="Look up")
+    browser.click("Look up", then="What color was that window?")
+    for font, width, height, building, question in [
+        (16, 390, 521, "above", "above"),
+        (16, 390, 520, "beside", "below"),
+        (16, 640, 600, "beside", "above"),
+        (24, 640, 600, "beside", "below"),
+        (16, 844, 390, "beside", "above"),
+        (24, 844, 390, "beside", "below"),
+    ]:
+        browser.set_font(font)
+        browser.resize(width, height)
+        places = place_by_wheel(browser, ".building"), place_by_wheel(browser, ".prompt h2")
+        assert places == (building, question), (font, width, height, places)
+
+
 def main():
     jobs = [(check_changing_the_pick, *page)
             for page in [(24, 853, 390), (20, 844, 320), (24, 844, 320)]]
     jobs += [(check_a_glimpse_can_be_seen, *page)
              for page in [(640, 600), (683, 650), (600, 530), (844, 320), (320, 200)]]
-    run_side_by_side(jobs)
+    run_side_by_side(jobs + [(check_where_the_layouts_change,)])
 
 
 if __name__ == "__main__":

@@ -85,6 +85,10 @@ class Browser:
                  f" (button.ariaLabel ?? button.innerText) == {json.dumps(label)}).click()")
         self.wait_for(then)
 
+    def box(self, selector):
+        """Where the first match is in the viewport."""
+        return self.run(f"document.querySelector({json.dumps(selector)}).getBoundingClientRect().toJSON()")
+
     def pixel(self, x, y):
         """The color at a point of the viewport. A screenshot's clip counts from the page's top."""
         clip = {"x": int(x), "y": int(y + self.run("scrollY")), "width": 1, "height": 1, "scale": 1}

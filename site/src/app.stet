@@ -14,6 +14,7 @@ import ./nightfall { Nightfall }
 import ./play { Play }
 import ./portrait
 import ./save
+import ./saving
 import ./scene
 import ./shelf
 import ./welcome { Welcome }
@@ -30,20 +31,21 @@ claim never uses causes.apportion except [breakdown.of, portrait.of]
 // A week's answers are only ever erased once the player has agreed to erase that very week.
 claim before game.start_over(_) { dialog.confirm returned true }
 claim before game.start_over(agreed) { new_week.agrees_to_erase(counted: agreed) returned true }
-claim never uses save.Save.abandon except [game.start_over]
+claim never uses saving.abandon except [game.start_over]
+claim never uses save.Save.abandon except [saving.abandon]
 claim before shelf.erase(number) { diary_screen.agrees_to_erase(number) returned true }
-claim before game.erase_week(number) { diary_screen.agrees_to_erase(number) returned true }
-claim never uses game.erase_unfiled except [game.erase_week]
+claim before saving.erase_week(number) { diary_screen.agrees_to_erase(number) returned true }
+claim never uses saving.erase_unfiled except [saving.erase_week]
 
 claim never uses Storage.set except [
   backup.put_back,
   backup.write,
-  game.start_over,
-  game.save_answer,
-  game.start_next,
-  game.give_way,
-  game.settle,
-  game.erase_unfiled,
+  saving.abandon,
+  saving.record,
+  saving.start_next,
+  saving.give_way,
+  saving.settle,
+  saving.erase_unfiled,
   shelf.file,
   shelf.erase,
 ]
@@ -61,7 +63,7 @@ view Page() {
     } else {
       match game.phase {
         :welcome => <Welcome/>
-        :nightfall => <Nightfall played={game.played} tomorrow={game.evening}/>
+        :nightfall => <Nightfall played={saving.played} tomorrow={game.evening}/>
         else => <Play/>
       }
     }

@@ -6,15 +6,15 @@ import ./crowd_chart { CrowdChart }
 import ./crowding { Summary }
 import ./diary { Number }
 import ./ending { Ending }
-import ./game
 import ./ledger { Shares }
 import ./notice { Notice, StorageNotice }
+import ./saving
 import ./week_list { WeekList }
 
 pub var is_open = false
 
 pub view DiaryButton() {
-  if not game.finished_weeks.is_empty() {
+  if not saving.finished_weeks.is_empty() {
     <button class="quiet" on.click={@is_open = true}>"My diary"</button>
   }
 }
@@ -26,8 +26,8 @@ pub view DiaryScreen() {
   var last_opened: Number? = none
 
   // These are kept here, so that they aren't worked out again after a look at one week.
-  live summary = crowding.summarize(game.finished_weeks)
-  live pictures = game.finished_weeks.pictures()
+  live summary = crowding.summarize(saving.finished_weeks)
+  live pictures = saving.finished_weeks.pictures()
 
   fn open(number: Number) {
     @opened = number
@@ -45,7 +45,7 @@ pub view DiaryScreen() {
         <h1 tabindex="-1" autofocus={@last_opened is none}>"My diary"</h1>
       </header>
       <StorageNotice/>
-      match game.finished_weeks.damaged_count {
+      match saving.finished_weeks.damaged_count {
         0 => {}
         1 => <Notice>"A week couldn't be read. It's been set aside, and doesn't count."</Notice>
         count => {
@@ -91,8 +91,8 @@ action ask_to_erase(number: Number) {
   skip if running
 
   if not await agrees_to_erase(number) { return }
-  is_just_finished = game.week_number == number
-  if not game.erase_week(number) {
+  is_just_finished = saving.week_number == number
+  if not saving.erase_week(number) {
     toasts.show("Week {number} couldn't be erased, since storage is full.", kind: :error)
   } else if is_just_finished {
     @is_open = false

@@ -1,6 +1,7 @@
 import widgets/dialog
 
 import ./game
+import ./saving
 import ./week { Week }
 
 pub view NewWeekButton() {
@@ -10,7 +11,7 @@ pub view NewWeekButton() {
     skip if running
 
     loop {
-      counted = game.played
+      counted = saving.played
       if counted.is_over() {
         if game.start_next() { return }
       } else {

@@ -1,10 +1,10 @@
-import ./game
+import ./saving
 
 // Something that has gone wrong with what's saved.
 pub view Notice(children: view()) { <p class="notice" role="status">children()</p> }
 
 pub view StorageNotice() {
-  if game.is_storage_full {
+  if saving.is_storage_full {
     <Notice>
       "This browser's storage is full, or turned off. You can play on, but new answers may not "
       "be kept. Erasing old weeks from your diary makes room."

@@ -5,6 +5,7 @@ import ./game
 import ./hue
 import ./notice { Notice }
 import ./progress { Progress }
+import ./saving
 import ./scene { Light, Room }
 import ./stage { Stage }
 import ./verdict { Lookalike, Marks, MarksKey, Verdict }
@@ -35,11 +36,11 @@ pub view Play() {
         }
       </Building>
     }
-    <Progress played={game.played} current={game.evening}/>
+    <Progress played={saving.played} current={game.evening}/>
     <div class="words">
       <div class="prompt" role="status"><Prompt evening={game.evening}/></div>
       <div class="caption">
-        if game.is_storage_full {
+        if saving.is_storage_full {
           <Notice>
             "This browser's storage is full, or turned off. New answers may not be kept."
           </Notice>

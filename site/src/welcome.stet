@@ -6,6 +6,7 @@ import ./facade
 import ./game
 import ./new_week { NewWeekButton }
 import ./notice { Notice, StorageNotice }
+import ./saving
 import ./stage { Stage }
 
 pub view Welcome() {
@@ -46,8 +47,8 @@ pub view Welcome() {
       "By Sunday you'll see the building as your memory keeps it."
     </p>
     <StorageNotice/>
-    if game.played.answers.is_empty() {
-      if game.is_save_unreadable {
+    if saving.played.answers.is_empty() {
+      if saving.is_save_unreadable {
         <Notice>"Your saved week couldn't be read, so this one starts afresh."</Notice>
       }
       <button class="primary" autofocus on.click={game.begin()}>"Begin on Monday"</button>

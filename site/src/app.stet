@@ -35,7 +35,7 @@ claim never uses saving.abandon except [game.start_over]
 claim never uses save.Save.abandon except [saving.abandon]
 claim before shelf.erase(number) { diary_screen.agrees_to_erase(number) returned true }
 claim before saving.erase_week(number) { diary_screen.agrees_to_erase(number) returned true }
-claim never uses saving.erase_unfiled except [saving.erase_week]
+claim never uses saving.take_out_of_save except [saving.erase_week]
 
 claim never uses Storage.set except [
   backup.put_back,
@@ -45,7 +45,7 @@ claim never uses Storage.set except [
   saving.start_next,
   saving.give_way,
   saving.settle,
-  saving.erase_unfiled,
+  saving.release_filed_weeks,
   shelf.file,
   shelf.erase,
 ]

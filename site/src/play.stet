@@ -40,7 +40,7 @@ pub view Play() {
     <div class="words">
       <div class="prompt" role="status"><Prompt evening={game.evening}/></div>
       <div class="caption">
-        if saving.is_storage_full {
+        if saving.is_storage_failing {
           <Notice>
             "This browser's storage is full, or turned off. New answers may not be kept."
           </Notice>

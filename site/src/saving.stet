@@ -21,13 +21,13 @@ pub live is_save_unreadable: Bool = @saved.is_unreadable
 var text_at_last_try: Text? = none
 live other_saves = storage.watch(save.key, on.outside_change: give_way())
 
-var pages = shelf.read()
-live other_tabs = storage.watch(shelf.prefix, on.outside_change: @pages = shelf.read())
 live held = @saved.value.held()
-pub live finished_weeks: Diary = diary.of(@pages, @held)
+pub live finished_weeks: Diary = diary.of(shelf.pages, @held)
 
 var has_filing_failed = false
-pub live is_storage_full: Bool = @saved.has_failed or @has_filing_failed or backup.has_failed
+
+// The save, a diary page or the backup couldn't be kept. Storage may be full, or turned off.
+pub live is_storage_failing: Bool = @saved.has_failed or @has_filing_failed or backup.has_failed
 
 // Returns false if the week doesn't take the answer, as when another tab has played on.
 pub fn record(given: Answer) -> Bool {
@@ -43,10 +43,10 @@ pub fn abandon(agreed: Week) -> Bool { change_save(it => it.abandon(agreed)) }
 
 // Returns false, and changes nothing, if another tab has already begun the next week.
 pub fn start_next() -> Bool {
-  (highest, filed) = (shelf.highest_number(), shelf.read())
+  (highest, pages) = (shelf.highest_number(), shelf.read())
   change_save(it => {
     is_fresh = it.start_next(highest)
-    it.release(filed)
+    it.release(pages)
     is_fresh
   })
 }
@@ -73,81 +73,92 @@ fn give_way() {
 
 fn stored_save() -> Save? { json.try_decode<Save>(try Storage.get(:local, save.key)) }
 
-// Returns false, and erases nothing, if that can't be saved.
+task keep_diary_in_step {
+  restart on @saved.value, shelf.pages
+
+  catch_up()
+}
+
+// Takes each finished week from the save to the shelf, by the steps that save.stet describes.
+fn catch_up() {
+  @has_filing_failed = false
+  if not @saved.has_failed and @saved.value.is_in_step(shelf.pages) { return }
+
+  // The save is about to let go of weeks, so it has to see any write that this tab has missed.
+  shelf.refresh()
+
+  // If a week were filed before its number was saved, a reload could file it under a second one.
+  if not settle(copy shelf.pages) { return }
+  shelf.file(@saved.value.held())
+  release_filed_weeks()
+}
+
+// Numbers the week if it's finished, and lets go of those that these pages have filed or erased.
+// Returns whether that was saved.
+fn settle(take pages: Pages, is_undone_if_unsaved: Bool = false) -> Bool {
+  highest = shelf.highest_number()
+  earlier = change_save(it => {
+    found = copy it
+    it.give_number(highest)
+    it.release(pages)
+    found
+  })
+
+  if earlier.week().is_over() and not @played.is_over() { game.leave() }
+  is_saved = not @saved.has_failed
+  if not is_saved and is_undone_if_unsaved { @saved.set(earlier) }
+  is_saved
+}
+
+// A week that the save still holds with no page is one that there was no room to file.
+fn release_filed_weeks() {
+  pages = copy shelf.pages
+  change_save(it => it.release(pages))
+  @has_filing_failed = @saved.value.held().any((number, _) => not shelf.pages.has(number))
+}
+
+// Erases a week of the diary, in a way that suits where it's stored. Returns false, and erases
+// nothing, if that can't be saved.
 pub fn erase_week(number: Number) -> Bool {
   give_way()
-  is_marked = is_stored_under(number) and shelf.erase(number)
-  if not is_marked and not erase_unfiled(number) { return false }
-  @pages = shelf.read()
-  catch_up()
-  true
-}
-
-// A mark only erases what's stored under its number. If a week's last answer couldn't be saved,
-// its others are still stored as the week in progress.
-fn is_stored_under(number: Number) -> Bool {
-  if shelf.has_page(number) { return true }
-  stored_save() is some(stored) and number <= stored.last_number
-}
-
-// Takes a week that has no page out of the save, which also makes room for its mark.
-fn erase_unfiled(number: Number) -> Bool {
-  var filed = shelf.read()
-  if filed.has(number) or not @held.has(number) { return false }
-  filed[number] = :erased
-  unchanged = settle(filed)
-  if @saved.has_failed {
-    @saved.set(unchanged)
-    return false
+  is_erased = if shelf.has_page(number) {
+    // The mark takes the page's place.
+    shelf.erase(number)
+  } else if stored_save() is some(stored) and number <= stored.last_number {
+    // The stored save has it by this number, so a mark will do, if there's room for one.
+    shelf.erase(number) or take_out_of_save(number)
+  } else {
+    // Its number was never saved. Its first answers may still be stored as the week in progress,
+    // where a mark wouldn't reach them.
+    take_out_of_save(number)
   }
+
+  if is_erased { catch_up() }
+  is_erased
+}
+
+// Saves the save without this week, which also makes room for its mark. Returns false, and changes
+// nothing, if it can't.
+fn take_out_of_save(number: Number) -> Bool {
+  if not @held.has(number) { return false }
+  var pages = shelf.read()
+  pages[number] = :erased
+  if not settle(pages, is_undone_if_unsaved: true) { return false }
 
   // The save's own count keeps the number from being used again, even if this fails.
   _ = shelf.erase(number)
   true
 }
 
-task keep_diary_in_step {
-  restart on @saved.value, @pages
-
-  catch_up()
-}
-
-// Files the finished weeks that have no page, and lets go of those that have.
-fn catch_up() {
-  @has_filing_failed = false
-  if not @saved.has_failed and @saved.value.is_in_step(@pages) { return }
-  @pages = shelf.read()
-  _ = settle(copy @pages)
-
-  // If a week were filed before its number was saved, a reload could file it under a second one.
-  if @saved.has_failed { return }
-  for number, finished in @saved.value.held() { shelf.file(number, finished) }
-  @pages = shelf.read()
-  _ = settle(copy @pages)
-  @has_filing_failed = @saved.value.held().any((number, _) => not @pages.has(number))
-}
-
-// Brings the save into step with these pages, and returns it as it was.
-fn settle(take filed: Pages) -> Save {
-  highest = shelf.highest_number()
-  earlier = change_save(it => {
-    found = copy it
-    it.give_number(highest)
-    it.release(filed)
-    found
-  })
-
-  if earlier.week().is_over() and not @played.is_over() { game.leave() }
-  earlier
-}
-
 task keep_backup_in_step {
-  restart on @saved.value, @saved.has_failed, @pages
+  restart on @saved.value, @saved.has_failed, shelf.pages
 
   await backup.read()
+
+  // The backup writes straight to storage, and a tab's watchers don't hear its own writes.
   if backup.put_back() {
     give_way()
-    @pages = shelf.read()
+    shelf.refresh()
   }
 
   await backup.write()

@@ -52,6 +52,13 @@ pub fn target_among(tab: BrowserTab, lights: [Light]) -> Light {
   lights.first_where(light => light.room == room) else panic("a dark window is outlined")
 }
 
+// How many answers the week's progress marks show.
+pub fn answer_count(tab: BrowserTab) -> Int { tab.count(css(".pips .done")) }
+
+pub fn has_notice(tab: BrowserTab, words: Str) -> Bool {
+  tab.texts(css(".notice")).any(text => text.contains(words))
+}
+
 pub fn warns_of_storage(tab: BrowserTab) -> Bool { tab.screen().contains("storage is full") }
 
 // The three percentages that a selector finds, as in "60/0/40".

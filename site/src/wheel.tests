@@ -4,7 +4,7 @@ import test_tabs { BrowserTab, css, wait }
 
 import ./play_helpers { answer_question, pick_hue, point_at_hue, start_playing, watch }
 import ./scene { Light }
-import ./screen_helpers { fill_of, lights_shown, outlined_room, paint, rotation_of }
+import ./screen_helpers { answer_count, fill_of, lights_shown, outlined_room, paint, rotation_of }
 import ./week { Week }
 
 with test_tabs
@@ -110,7 +110,7 @@ test "a double click or a held Enter gives one answer, and doesn't skip past it"
     tab.key_up("enter")
   }
 
-  expect tab.is_visible("Next") and tab.count(css(".pips .done")) == 1
+  expect tab.is_visible("Next") and answer_count(tab) == 1
 }
 
 test "a held Space gives one answer, and doesn't skip past it" {
@@ -120,7 +120,7 @@ test "a held Space gives one answer, and doesn't skip past it" {
   wait(1s)
   tab.key_repeat("space")
   tab.key_up("space")
-  expect tab.is_visible("Next") and tab.count(css(".pips .done")) == 1
+  expect tab.is_visible("Next") and answer_count(tab) == 1
 }
 
 test "a drag goes on when another finger is lifted" {

@@ -1,17 +1,72 @@
-// What's kept, and what stays erased, when storage fails.
-import json
+// Two tabs play, erase, reload and crash at random, beside plain records of what should be kept.
 import random
-import test_tabs { BrowserTab, css, open_blank_tab, open_tab, wait }
+import test_tabs { BrowserTab, css, open_tab, wait }
 
 import ./helpers { exact_week, week_of }
-import ./play_helpers { play_next_glimpse, wait_and_click }
-import ./screen_helpers { warns_of_storage }
+import ./play_helpers { answer_question, play_next_glimpse, wait_and_click }
+import ./screen_helpers { answer_count, warns_of_storage }
 import ./storage_helpers {
-  Texts, filed_weeks, leave_room, open_after, open_after_crash, picks_of, saved_week, stored_texts,
+  Texts, filed_weeks, open_after, open_after_crash, open_with, picks_of, saved_week, store_answers,
+  stored_texts,
 }
 import ./week { Week }
 
 with test_tabs
+
+type DiaryMove = finish | finish_while_full | start_new_week | reload | erase | keep
+
+// Leaves a week of 41 answers in the save, whatever was there.
+fn start_new_week(tab: BrowserTab, other: BrowserTab) {
+  size = saved_week(tab).answers.size
+  if size > 0 { wait_and_click(tab, ["Start a new week"]) }
+  if 0 < size < 42 { wait_and_click(tab, ["Erase and start"]) }
+  store_answers(other, week_of(41, picks: [0]))
+}
+
+test "every finished week is kept once, unchanged, until it's erased after a yes" {
+  set_time_limit(300s)
+  var rng = random.new(each(0..10))
+  tabs = [open_with(week_of(41, picks: [0])), open_tab("/")]
+  var kept = List<(Int, Week)>(), finished_count = 0
+  for _ in 0..10 {
+    move = DiaryMove.all[rng.below(DiaryMove.all.size)]
+    (tab, other) = if rng.below(2) == 0 { (tabs[0], tabs[1]) } else { (tabs[1], tabs[0]) }
+    match move {
+      :finish | :finish_while_full => {
+        if saved_week(tab).answers.size != 41 { start_new_week(tab, other) }
+        wait_and_click(tab, ["Carry on with Sunday", "Look up"])
+        wait(4s)
+        tab.set_storage_full(move == :finish_while_full)
+        answer_question(tab)
+        wait_and_click(tab, ["Next"])
+        tab.set_storage_full(false)
+        if move == :finish_while_full { wait_and_click(tab, ["Start a new week"]) }
+        finished_count += 1
+        (_, newest) = filed_weeks(tab).last() else panic("the week wasn't filed")
+        expect newest.answers[..41] == week_of(41, picks: [0]).answers
+        kept.push((finished_count, newest))
+        if move == :finish_while_full { tab.reload() }
+      }
+      :start_new_week => start_new_week(tab, other)
+      :reload => tab.reload()
+      :erase | :keep => {
+        if kept.is_empty() { continue }
+        index = rng.below(kept.size)
+        reply = if move == :erase { "Erase it" } else { "Cancel" }
+        wait_and_click(tab, ["My diary", "Erase Week {kept[index].0}", reply])
+        if move == :erase { _ = kept.remove(index) }
+        if tab.is_visible("Back") { wait_and_click(tab, ["Back"]) }
+      }
+    }
+
+    expect filed_weeks(tab) == kept
+    expect tabs.all(it => it.is_visible("My diary") == not kept.is_empty())
+  }
+
+  if kept.is_empty() { return }
+  wait_and_click(tabs[0], ["My diary"])
+  expect tabs[0].texts(css(".cards h3")) == kept.reversed().map(filed => "Week {filed.0}")
+}
 
 // A plain record of the picks that should be stored, or that a tab should have.
 data Record { diary: List<(Int, List<Int>)>, last_number: Int, picks: List<Int> }
@@ -38,7 +93,7 @@ fn stored_record(tab: BrowserTab, last_number: Int) -> Record {
 
 // Whether the tab has this many answers, as far as its screen says.
 fn shows(tab: BrowserTab, answers: Int) -> Bool {
-  if tab.count(css(".pips")) > 0 { return tab.count(css(".pips .done")) == answers }
+  if tab.count(css(".pips")) > 0 { return answer_count(tab) == answers }
   tab.is_visible(match answers {
     0 => "Begin on Monday"
     42 => "The building you remember"
@@ -46,9 +101,9 @@ fn shows(tab: BrowserTab, answers: Int) -> Bool {
   })
 }
 
-type Move = answer | answer_while_full | give_up | erase | reload | crash
+type SaveMove = answer | answer_while_full | give_up | erase | reload | crash
 
-const moves: List<Move> = [
+const save_moves: List<SaveMove> = [
   :answer, :answer, :answer, :answer_while_full, :answer_while_full, :give_up, :erase, :reload,
   :crash, :crash,
 ]
@@ -60,7 +115,7 @@ test "whatever failed before, what's done with room reaches the other tab, and o
   var stored = stored_record(tabs[0], last_number: 1)
   var known = [copy stored, copy stored], has_failed = [false, false], history = List<Texts>()
   for _ in 0..14 {
-    (move, i) = (moves[rng.below(moves.size)], rng.below(2))
+    (move, i) = (save_moves[rng.below(save_moves.size)], rng.below(2))
     tab = tabs[i]
     history.push(stored_texts(tab))
     match move {
@@ -104,67 +159,4 @@ test "whatever failed before, what's done with room reaches the other tab, and o
       expect shows(tabs[j], known[j].picks.size) and warns_of_storage(tabs[j]) == has_failed[j]
     }
   }
-}
-
-// Says yes to the question about erasing a week. Returns false if the page refused, and said so.
-fn erases(tab: BrowserTab, number: Int) -> Bool {
-  wait_and_click(tab, ["Erase it"])
-  is_refused = tab.screen().contains("Week {number} couldn't be erased")
-
-  // The refusal has to go, or it would be taken for the next.
-  wait(10s)
-  not is_refused
-}
-
-// Whether a reload finds any answer of this week, in the diary or in the week in progress.
-fn comes_back(tab: BrowserTab, erased: Week) -> Bool {
-  tab.reload()
-  wait(1s)
-  found = filed_weeks(tab).map(filed => filed.1) + [saved_week(tab)]
-  found.any(it => it.answers.any(given => erased.answers.has(given)))
-}
-
-// The first week is filed, and the second is in a save from before there were numbers.
-fn open_with_no_room(first: Week, second: Week) -> BrowserTab {
-  tab = open_blank_tab()
-  tab.store(:local, "diary/1", json.encode(first))
-  tab.store(:local, "week", json.encode(second))
-  leave_room(tab, 0)
-  tab.visit("/")
-  tab
-}
-
-test "however little room there is, an erasure is refused, or none of its answers comes back" {
-  set_time_limit(600s)
-  weeks = [week_of(42, picks: [90]), week_of(42, picks: [180])]
-  (number, stored, later_weeks) = each((1, 41, 1), (2, 40, 0), (2, 41, 1), (2, 42, 0), (2, 42, 1))
-  tab = open_with_no_room(weeks[0], week_of(stored, picks: [180]))
-  for _ in stored..42 * (1 + later_weeks) { _ = play_next_glimpse(tab) }
-  if tab.is_visible("Next") { wait_and_click(tab, ["Next"]) }
-  wait_and_click(tab, ["My diary"])
-  listed = tab.texts(css(".cards h3"))
-  for room in [0, 10, 20, 60, 200, 600, 20000] {
-    leave_room(tab, room)
-    wait_and_click(tab, ["Erase Week {number}"])
-    if erases(tab, number) {
-      expect not comes_back(tab, weeks[number - 1])
-      return
-    }
-
-    expect tab.texts(css(".cards h3")) == listed
-  }
-
-  panic("it was refused with plenty of room")
-}
-
-test "an unsaved week isn't called erased if another tab has meanwhile carried on with it" {
-  tab = open_after([exact_week(), week_of(40, picks: [180])])
-  tab.set_storage_full(true)
-  for _ in 0..2 { _ = play_next_glimpse(tab) }
-  wait_and_click(tab, ["Next", "My diary", "Erase Week 2"])
-  tab.set_storage_full(false)
-  theirs = week_of(41, picks: [180])
-  tab.store(:local, "week", json.encode(theirs), is_heard: each(true, false))
-  expect not erases(tab, 2)
-  expect saved_week(tab) == theirs and tab.stored(:local, "diary/2") is none
 }

@@ -28,11 +28,13 @@ claim never uses chance.ask_about except [game.glimpse]
 claim never uses mixture.fit except [breakdown.of]
 claim never uses causes.apportion except [breakdown.of, portrait.of]
 
-// A week's answers are only ever erased once the player has agreed to erase that very week.
-claim before game.start_over(_) { dialog.confirm returned true }
-claim before game.start_over(agreed) { new_week.agrees_to_erase(counted: agreed) returned true }
-claim never uses saving.abandon except [game.start_over]
-claim never uses save.Save.abandon except [saving.abandon]
+// The week in progress is only given up once the player has agreed to give up that very week.
+claim before game.give_up(_) { dialog.confirm returned true }
+claim before game.give_up(agreed) { new_week.agrees_to_give_up(counted: agreed) returned true }
+claim never uses saving.give_up except [game.give_up]
+claim never uses save.Save.give_up except [saving.give_up]
+
+// A week of the diary is only erased once they have agreed to erase that very week.
 claim before shelf.erase(number) { diary_screen.agrees_to_erase(number) returned true }
 claim before saving.erase_week(number) { diary_screen.agrees_to_erase(number) returned true }
 claim never uses saving.take_out_of_save except [saving.erase_week]
@@ -40,7 +42,7 @@ claim never uses saving.take_out_of_save except [saving.erase_week]
 claim never uses Storage.set except [
   backup.put_back,
   backup.write,
-  saving.abandon,
+  saving.give_up,
   saving.record,
   saving.start_next,
   saving.give_way,

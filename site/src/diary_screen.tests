@@ -50,7 +50,7 @@ test "the newest week is listed first, and opens with its own picture, tabs and 
   expect tab.copied() == at_the_ending
 }
 
-test "a look at the diary leaves the week in progress alone, and abandoning that leaves the diary" {
+test "a look at the diary leaves the week in progress alone, and giving that up leaves the diary" {
   (f, s) = (fading_week(), swapping_week())
   tab = open_after([f, s, f, f, week_of(30, picks: [0])])
   before = tab.stored(:local, "week")

@@ -89,9 +89,9 @@ pub fn move_on() {
   if saving.played.is_between_evenings() { @phase = :nightfall } else { glimpse() }
 }
 
-// Returns false, and erases nothing, if what's saved is no longer the week that was agreed to.
-pub fn start_over(agreed: Week) -> Bool {
-  if not saving.abandon(agreed) { return false }
+// Returns false, and drops nothing, if what's saved is no longer the week that was agreed to.
+pub fn give_up(agreed: Week) -> Bool {
+  if not saving.give_up(agreed) { return false }
   glimpse.stop()
   begin()
   true

@@ -15,8 +15,8 @@ pub view NewWeekButton() {
       if counted.is_over() {
         if game.start_next() { return }
       } else {
-        if not await agrees_to_erase(counted) { return }
-        if game.start_over(counted) { return }
+        if not await agrees_to_give_up(counted) { return }
+        if game.give_up(counted) { return }
       }
     }
   }
@@ -24,7 +24,7 @@ pub view NewWeekButton() {
   <button class="quiet" on.click={ask()}>"Start a new week"</button>
 }
 
-pub fn agrees_to_erase(counted: Week) -> Bool {
+pub fn agrees_to_give_up(counted: Week) -> Bool {
   claim if result { dialog.confirm returned true }
 
   detail = "This erases your {counted.answers.size.with_noun("answer", "answers")}."

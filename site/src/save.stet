@@ -97,11 +97,11 @@ pub fn Save.start_next(edit self, highest: Int) -> Bool {
 }
 
 // Returns false, and changes nothing, unless this is the unfinished week that the player agreed to.
-pub fn Save.abandon(edit self, agreed: Week) -> Bool {
+pub fn Save.give_up(edit self, agreed: Week) -> Bool {
   claim result == (old @week().answers == agreed.answers and agreed.answers.size < 42)
   claim if result { @week().answers.is_empty() } else { @week().answers == old @week().answers }
 
-  not @week().is_over() and @current.value.erase(agreed)
+  not @week().is_over() and @current.value.give_up(agreed)
 }
 
 // Lets go of the weeks that have been filed or erased. The current week stays on show once it's

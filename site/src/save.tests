@@ -29,12 +29,12 @@ test "weeks that are alike get their own numbers, after any that has a page" {
   expect saved.held().keys() == [1, 2, 8]
 }
 
-test "a finished week can't be abandoned, and an unfinished one can't be moved on from" {
+test "a finished week can't be given up, and an unfinished one can't be moved on from" {
   var saved = old_save(fading_week())
-  expect not saved.abandon(fading_week()) and saved.start_next(0)
+  expect not saved.give_up(fading_week()) and saved.start_next(0)
   play(edit saved, week_of(3, picks: [0]))
-  expect not saved.start_next(0) and not saved.abandon(week_of(2, picks: [0]))
-  expect saved.abandon(week_of(3, picks: [0])) and saved.week().answers.is_empty()
+  expect not saved.start_next(0) and not saved.give_up(week_of(2, picks: [0]))
+  expect saved.give_up(week_of(3, picks: [0])) and saved.week().answers.is_empty()
   expect saved.held().get(1) == fading_week()
 }
 

@@ -39,7 +39,7 @@ pub fn record(given: Answer) -> Bool {
 }
 
 // Returns false, and drops nothing, if what's saved is no longer the week that was agreed to.
-pub fn abandon(agreed: Week) -> Bool { change_save(it => it.abandon(agreed)) }
+pub fn give_up(agreed: Week) -> Bool { change_save(it => it.give_up(agreed)) }
 
 // Returns false, and changes nothing, if another tab has already begun the next week.
 pub fn start_next() -> Bool {

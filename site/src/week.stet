@@ -83,7 +83,7 @@ pub fn Week.record(edit self, answer: Answer) -> Bool {
 
 // Returns false if this isn't the week that the player agreed to, as when another tab has played
 // on.
-pub fn Week.erase(edit self, agreed: Week) -> Bool {
+pub fn Week.give_up(edit self, agreed: Week) -> Bool {
   claim result == (old @answers == agreed.answers)
   claim if result { @answers.is_empty() } else { @answers == old @answers }
 

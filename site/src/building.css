@@ -24,6 +24,8 @@
   transform-origin: center;
 }
 
+.lookalike-frame { fill: none; stroke: var(--moonlight); stroke-width: 2.5; stroke-dasharray: 6 6 }
+
 @media (prefers-reduced-motion: no-preference) {
   .outline rect { animation: close-in 250ms ease-out }
   .dawning .window { animation: light-up 500ms backwards }

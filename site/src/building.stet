@@ -110,6 +110,19 @@ pub view Outline(room: Room) {
   </g>
 }
 
+// A dashed frame round the window that the pick resembles.
+pub view Lookalike(room: Room) {
+  <rect
+    class="lookalike-frame"
+    transform={facade.place(room)}
+    x="-7"
+    y="-7"
+    width={pane_width + 14}
+    height={pane_height + 15}
+    rx="6"
+  />
+}
+
 // Names each floor after the evening whose answers it holds.
 pub view FloorNames() {
   for evening in Evening.all {

@@ -9,7 +9,7 @@ import ./notice { StorageNotice }
 import ./progress { Progress }
 import ./scene { Light }
 import ./stage { Stage }
-import ./verdict { Swatch }
+import ./swatch { Swatch }
 import ./week { Evening, Week }
 
 pub view Nightfall(played: Week, tomorrow: Evening) {

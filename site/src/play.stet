@@ -1,14 +1,15 @@
 // The screen on which windows are glimpsed and recalled.
-import ./building { Building, Outline }
+import ./building { Building, Lookalike, Outline }
 import ./facade
+import ./feedback { Feedback }
 import ./game
 import ./hue
+import ./marks { Marks, MarksKey }
 import ./notice { Notice }
 import ./progress { Progress }
 import ./saving
 import ./scene { Light, Room }
 import ./stage { Stage }
-import ./verdict { Lookalike, Marks, MarksKey, Verdict }
 import ./week { Evening }
 import ./wheel { BlankWheel, Knob, Picker, Wheel }
 
@@ -100,7 +101,7 @@ view Prompt(evening: Evening) {
         <p>"{evening.crowd} residents are home. Their lights won't be on for long."</p>
       }
     }
-    :revealed(given) => <Verdict given={given}/>
+    :revealed(given) => <Feedback given={given}/>
     :asking(_, _) => {
       <h2>"What color was that window?"</h2>
       <p>"Pick it from the wheel. If you don't know, guess."</p>

@@ -1,14 +1,15 @@
 // Choosing a room of the final picture, and the story of its answer.
 import ./answer { Answer }
-import ./building { Outline }
+import ./building { Lookalike, Outline }
 import ./causes { Cause }
 import ./facade
+import ./feedback { Comparison }
 import ./hue
 import ./keys
 import ./ledger { Key }
+import ./marks { Marks, MarksKey }
 import ./portrait { Keepsake }
 import ./scene { Room }
-import ./verdict { Comparison, Lookalike, Marks, MarksKey }
 import ./week
 import ./wheel { Knob, Wheel }
 

@@ -1,7 +1,10 @@
 import json
 import test_tabs { css, wait }
 
+import ./dial
+import ./facade
 import ./helpers { Player }
+import ./hue { Hue }
 import ./play_helpers { answer_question, pick_hue, start_playing, watch, watch_for_exact_hues }
 import ./scene { Light }
 import ./screen_helpers { fill_of, lights_shown, outlined_room, paint, rotation_of, target_among }

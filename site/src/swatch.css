@@ -1,0 +1,1 @@
+.swatch { display: block; width: 1.7rem }

@@ -60,8 +60,10 @@ view Page() {
   <main on.keydown={if event.repeat and event.key is "Enter" | " " { event.prevent_default() }}>
     if diary_screen.is_open {
       <DiaryScreen/>
-    } else if game.ending is some(kept) {
-      <Ending kept={kept} title="The building you remember"><DiaryButton/><NewWeekButton/></Ending>
+    } else if game.ending is some(portrait) {
+      <Ending portrait={portrait} title="The building you remember">
+        <DiaryButton/><NewWeekButton/>
+      </Ending>
     } else {
       match game.phase {
         :welcome => <Welcome/>

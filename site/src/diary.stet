@@ -6,7 +6,7 @@ pub type Number = Int where it >= 1
 pub type Finished = Week where it.is_over()
 
 // What's stored under a number. An erased week leaves a mark, so that it can't be filed again.
-pub type Page = kept(Finished) | erased | damaged
+pub type Page = filed(Finished) | erased | damaged
 pub type Pages = Map<Number, Page>
 
 pub data Entry { key number: Number, week: Finished }
@@ -55,12 +55,12 @@ pub fn of(pages: Pages, held: Map<Number, Finished>) -> Diary {
 
 pub fn week_under(number: Number, pages: Pages, held: Map<Number, Finished>) -> Finished? {
   claim if pages.get(number) is some(:erased) { result is none }
-  claim if pages.get(number) is some(:kept(filed)) { result == filed }
+  claim if pages.get(number) is some(:filed(found)) { result == found }
   claim if pages.get(number) is none | some(:damaged) { result == held.get(number) }
 
   page = pages.get(number) else return held.get(number)
   match page {
-    :kept(filed) => filed
+    :filed(found) => found
     :erased => none
     :damaged => held.get(number)
   }
@@ -68,18 +68,18 @@ pub fn week_under(number: Number, pages: Pages, held: Map<Number, Finished>) -> 
 
 pub fn Diary.is_empty(self) -> Bool { @entries.is_empty() and @damaged_count == 0 }
 
-pub data Picture { key number: Number, kept: Portrait }
+pub data Picture { key number: Number, portrait: Portrait }
 
 // Each week's final picture, which is made from its own answers alone.
 pub fn Diary.pictures(self) -> List<Picture> {
   claim result.size == @entries.size
   claim every i, entry in @entries {
     result[i].number == entry.number
-      and result[i].kept.rooms.map(room => room.answer) == entry.week.answers
+      and result[i].portrait.rooms.map(room => room.answer) == entry.week.answers
   }
 
   @entries.map(entry => Picture {
     number: entry.number,
-    kept: portrait.of(entry.week.answers) else panic("a finished week has enough answers"),
+    portrait: portrait.of(entry.week.answers) else panic("a finished week has enough answers"),
   })
 }

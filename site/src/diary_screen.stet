@@ -35,7 +35,7 @@ pub view DiaryScreen() {
   }
 
   if @pictures.first_where(picture => picture.number == @opened) is some(picture) {
-    <Ending key={picture.number} kept={picture.kept} title="Week {picture.number}">
+    <Ending key={picture.number} portrait={picture.portrait} title="Week {picture.number}">
       <button class="quiet" on.click={@last_opened = @opened.take()}>"Back to my diary"</button>
     </Ending>
   } else {

@@ -23,13 +23,16 @@ table Topic | title: Str {
 }
 
 // `children` are the buttons that lead away from it.
-pub view Ending(kept: Portrait, title: Str, children: view()) {
+pub view Ending(portrait: Portrait, title: Str, children: view()) {
   var shows_truth = false
   var topic = Topic.shares
   var visited: Room = 0
 
-  live panes =
-    kept.rooms.map(room => if @shows_truth { Pane.lit(room.answer.truth()) } else { room.pane() })
+  live panes = portrait.rooms.map(room => if @shows_truth {
+    Pane.lit(room.answer.truth())
+  } else {
+    room.pane()
+  })
 
   fn visit_room(room: Room) {
     @visited = room
@@ -46,7 +49,7 @@ pub view Ending(kept: Portrait, title: Str, children: view()) {
       >
         <FloorNames/>
         if @topic == :room { <Outline room={@visited}/> }
-        <Doors rooms={kept.rooms} current={@visited} on.visit={visit_room(value)}/>
+        <Doors rooms={portrait.rooms} current={@visited} on.visit={visit_room(value)}/>
       </Building>
     }
     <div>
@@ -55,7 +58,7 @@ pub view Ending(kept: Portrait, title: Str, children: view()) {
     </div>
     <StorageNotice/>
     <div>
-      <Tally kept={kept}/>
+      <Tally portrait={portrait}/>
       <p class="note muted">
         "Sharp is slight blur, swapped is borrowed, and blank is pure guess. "
         "A sharp room is hazier the further off your pick was. "
@@ -80,32 +83,32 @@ pub view Ending(kept: Portrait, title: Str, children: view()) {
     <tabs.Panel id="topics" class="topic">
       match @topic {
         :shares => {
-          <Shares found={kept.breakdown}/>
+          <Shares found={portrait.breakdown}/>
           <p class="pointer muted">
             "These pool every evening. Your diary shows what the crowd did to your memory."
           </p>
         }
-        :room => <Visit room={@visited} kept={kept.rooms[@visited]}/>
-        :misses => <Misses kept={kept}/>
+        :room => <Visit room={@visited} keepsake={portrait.rooms[@visited]}/>
+        :misses => <Misses portrait={portrait}/>
         :method => <Method/>
       }
     </tabs.Panel>
     <footer>
-      <button class="copy" on.click={copy_result(kept)}>"Copy my result"</button>
+      <button class="copy" on.click={copy_result(portrait)}>"Copy my result"</button>
       children()
     </footer>
   </Stage>
 }
 
 // How many rooms there are of each kind, which is also the picture's key.
-view Tally(kept: Portrait) {
+view Tally(portrait: Portrait) {
   <ul class="tally">
     for cause in Cause.all {
       <li>
         <svg viewBox="0 0 {facade.pane_width} {facade.pane_height}" aria-hidden="true">
           <Glazing pane={sample_pane(cause)} room={0}/>
         </svg>
-        <span><b>{kept.count(cause)}</b> " {cause.room_word}"</span>
+        <span><b>{portrait.count(cause)}</b> " {cause.room_word}"</span>
       </li>
     }
   </ul>
@@ -117,10 +120,10 @@ table sample_pane(cause: Cause) -> Pane {
   :guess => :blank
 }
 
-action copy_result(kept: Portrait) {
+action copy_result(portrait: Portrait) {
   skip if running
 
-  if await Clipboard.write(postcard.write(kept)) {
+  if await Clipboard.write(postcard.write(portrait)) {
     toasts.show("Copied. Paste it to a friend.", kind: :success)
   } else {
     toasts.show("This browser wouldn't copy it.", kind: :error)

@@ -15,7 +15,7 @@ fn x_of(miss: Int) -> F64 { left + F64(miss) * units_per_degree }
 
 fn y_of(evening: Evening) -> F64 { bottom - (F64(Int(evening)) + 0.5) * row_height }
 
-pub view Misses(kept: Portrait) {
+pub view Misses(portrait: Portrait) {
   <svg viewBox="0 0 370 {bottom + 20.0}" role="group" aria-label="How far off each answer was">
     <text y="12">"Day · lit"</text>
     <text class="middle" x={x_of(90)} y="12">"How far off each answer was"</text>
@@ -26,7 +26,7 @@ pub view Misses(kept: Portrait) {
     }
     for evening in Evening.all {
       first = Int(evening) * week.glimpses_per_evening
-      <Row evening={evening} rooms={kept.rooms[first..first + week.glimpses_per_evening]}/>
+      <Row evening={evening} rooms={portrait.rooms[first..first + week.glimpses_per_evening]}/>
     }
   </svg>
   <ul class="legend">

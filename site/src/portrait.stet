@@ -16,7 +16,7 @@ pub type Portrait { pub readonly breakdown: Breakdown, pub readonly rooms: List<
 
 pub fn of(answers: [Answer]) -> Portrait? {
   claim (result is none) == (answers.size < 24)
-  claim if result is some(kept) { kept.rooms.map(room => room.answer) == answers }
+  claim if result is some(portrait) { portrait.rooms.map(room => room.answer) == answers }
 
   found = try breakdown.of(answers)
   chances = found.fit.chances.map(chance => breakdown.as_percentages(chance))

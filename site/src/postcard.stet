@@ -9,15 +9,17 @@ table square(cause: Cause) -> Str {
   :guess => "⬛"
 }
 
-pub fn write(kept: Portrait) -> Text {
+pub fn write(portrait: Portrait) -> Text {
   var lines: List<Text> = ["The Color of That Window"]
   for floor in reverse 0..scene.floors {
-    rooms = kept.rooms[floor * rooms_per_floor..(floor + 1) * rooms_per_floor]
+    rooms = portrait.rooms[floor * rooms_per_floor..(floor + 1) * rooms_per_floor]
     lines.push(rooms.map(room => square(room.fate())).join(""))
   }
 
   for cause in Cause.all {
-    lines.push("{square(cause)} {kept.breakdown.percent.of(cause)}% {cause.title.lower_ascii()}")
+    lines.push(
+      "{square(cause)} {portrait.breakdown.percent.of(cause)}% {cause.title.lower_ascii()}"
+    )
   }
 
   lines.join("\n")

@@ -125,9 +125,9 @@ pub fn Save.release(edit self, pages: Pages) {
 pub fn Save.is_in_step(self, pages: Pages) -> Bool {
   if not @unfiled.is_empty() { return false }
   number = @number() else return not @week().is_over()
-  pages.get(number) is some(:kept(_))
+  pages.get(number) is some(:filed(_))
 }
 
 fn is_settled(number: Number, pages: Pages) -> Bool {
-  pages.get(number) is some(:kept(_) | :erased)
+  pages.get(number) is some(:filed(_) | :erased)
 }

@@ -46,7 +46,7 @@ test "a week is held until its page can be read, or is erased" {
   }
 
   var pages: Pages = Map()
-  (pages[1], pages[2], pages[3]) = (:kept(swapping_week()), :erased, :damaged)
+  (pages[1], pages[2], pages[3]) = (:filed(swapping_week()), :erased, :damaged)
   saved.release(pages)
   expect saved.held().keys() == [3, 4]
 

@@ -27,7 +27,7 @@ test "every finished week is kept once, unchanged, until it's erased after a yes
   set_time_limit(300s)
   var rng = random.new(each(0..10))
   tabs = [open_with(week_of(41, picks: [0])), open_tab("/")]
-  var kept = List<(Int, Week)>(), finished_count = 0
+  var expected = List<(Int, Week)>(), finished_count = 0
   for _ in 0..10 {
     move = DiaryMove.all[rng.below(DiaryMove.all.size)]
     (tab, other) = if rng.below(2) == 0 { (tabs[0], tabs[1]) } else { (tabs[1], tabs[0]) }
@@ -44,28 +44,28 @@ test "every finished week is kept once, unchanged, until it's erased after a yes
         finished_count += 1
         (_, newest) = filed_weeks(tab).last() else panic("the week wasn't filed")
         expect newest.answers[..41] == week_of(41, picks: [0]).answers
-        kept.push((finished_count, newest))
+        expected.push((finished_count, newest))
         if move == :finish_while_full { tab.reload() }
       }
       :start_new_week => start_new_week(tab, other)
       :reload => tab.reload()
       :erase | :keep => {
-        if kept.is_empty() { continue }
-        index = rng.below(kept.size)
+        if expected.is_empty() { continue }
+        index = rng.below(expected.size)
         reply = if move == :erase { "Erase it" } else { "Cancel" }
-        wait_and_click(tab, ["My diary", "Erase Week {kept[index].0}", reply])
-        if move == :erase { _ = kept.remove(index) }
+        wait_and_click(tab, ["My diary", "Erase Week {expected[index].0}", reply])
+        if move == :erase { _ = expected.remove(index) }
         if tab.is_visible("Back") { wait_and_click(tab, ["Back"]) }
       }
     }
 
-    expect filed_weeks(tab) == kept
-    expect tabs.all(it => it.is_visible("My diary") == not kept.is_empty())
+    expect filed_weeks(tab) == expected
+    expect tabs.all(it => it.is_visible("My diary") == not expected.is_empty())
   }
 
-  if kept.is_empty() { return }
+  if expected.is_empty() { return }
   wait_and_click(tabs[0], ["My diary"])
-  expect tabs[0].texts(css(".cards h3")) == kept.reversed().map(filed => "Week {filed.0}")
+  expect tabs[0].texts(css(".cards h3")) == expected.reversed().map(filed => "Week {filed.0}")
 }
 
 // A plain record of the picks that should be stored, or that a tab should have.

@@ -40,7 +40,7 @@ fn parse_key(key: Str) -> Number? { Number.of(try (try key.strip_prefix(prefix))
 fn parse_page(text: Str) -> Page {
   if text == erased_mark { return :erased }
   found = json.try_decode<Week>(text) else return :damaged
-  if found.is_over() { :kept(found) } else { :damaged }
+  if found.is_over() { :filed(found) } else { :damaged }
 }
 
 // Leaves out a week whose number already has a page, or that there's no room for.

@@ -1,4 +1,5 @@
-// The frame of every screen: the building under the night sky, and a panel beside or below it.
+// The building under the night sky, and a panel beside or below it. It frames every screen but the
+// diary's own, which has no building.
 
 pub view Stage(picture: view(), children: view(), ...div) {
   <div class="sky" ...>

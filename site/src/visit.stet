@@ -32,7 +32,7 @@ pub view Doors(rooms: [Keepsake], current: Room, on.visit: Room) {
   }
 
   <g>
-    for room, kept in rooms key room {
+    for room, keepsake in rooms key room {
       <rect
         id="door-{room}"
         class="door"
@@ -44,7 +44,7 @@ pub view Doors(rooms: [Keepsake], current: Room, on.visit: Room) {
         rx="6"
         role="button"
         tabindex={if room == current { 0 } else { -1 }}
-        aria-label={title(room, kept)}
+        aria-label={title(room, keepsake)}
         on.click={on.visit(room)}
         on.keydown={use_key(event, room)}
       />
@@ -52,27 +52,27 @@ pub view Doors(rooms: [Keepsake], current: Room, on.visit: Room) {
   </g>
 }
 
-fn title(room: Room, kept: Keepsake) -> Text {
-  "{week.evening_of(room).title}, glimpse {facade.column_of(room) + 1}: {kept.fate().room_word}"
+fn title(room: Room, keepsake: Keepsake) -> Text {
+  "{week.evening_of(room).title}, glimpse {facade.column_of(room) + 1}: {keepsake.fate().room_word}"
 }
 
-pub view Visit(room: Room, kept: Keepsake) {
-  <h3>{title(room, kept)}</h3>
+pub view Visit(room: Room, keepsake: Keepsake) {
+  <h3>{title(room, keepsake)}</h3>
   <div class="replay">
-    <SmallBuilding given={kept.answer}/>
+    <SmallBuilding given={keepsake.answer}/>
     <Wheel turn={0} role="img" aria-label="Your pick, and the scene's colors">
-      <Marks given={kept.answer}/>
-      <Knob shade={kept.answer.picked}/>
+      <Marks given={keepsake.answer}/>
+      <Knob shade={keepsake.answer.picked}/>
     </Wheel>
   </div>
-  <MarksKey given={kept.answer}/>
-  <Comparison given={kept.answer}/>
+  <MarksKey given={keepsake.answer}/>
+  <Comparison given={keepsake.answer}/>
   <ul class="chances" aria-label="The chance of each cause">
     for cause in Cause.all {
-      <li><Key cause={cause}/> "{kept.chances.of(cause)}% {cause.title.lower_ascii()}"</li>
+      <li><Key cause={cause}/> "{keepsake.chances.of(cause)}% {cause.title.lower_ascii()}"</li>
     }
   </ul>
-  <p class="story muted">{story(kept)}</p>
+  <p class="story muted">{story(keepsake)}</p>
 }
 
 // The scene as it was lit.
@@ -108,14 +108,18 @@ view SmallBuilding(given: Answer) {
   </svg>
 }
 
-fn story(kept: Keepsake) -> Text {
-  if kept.is_doubtful() { "A doubtful one. {explanation(kept)}" } else { explanation(kept) }
+fn story(keepsake: Keepsake) -> Text {
+  if keepsake.is_doubtful() {
+    "A doubtful one. {explanation(keepsake)}"
+  } else {
+    explanation(keepsake)
+  }
 }
 
-fn explanation(kept: Keepsake) -> Text {
-  neighbor = kept.answer.nearest_neighbor()
-  gap = hue.distance(neighbor.hue, kept.answer.picked)
-  match kept.fate() {
+fn explanation(keepsake: Keepsake) -> Text {
+  neighbor = keepsake.answer.nearest_neighbor()
+  gap = hue.distance(neighbor.hue, keepsake.answer.picked)
+  match keepsake.fate() {
     :blur => "You most likely had this very window in mind."
     :swap => "Your pick was {gap}° from the {hue.name(neighbor.hue)} light at {facade.address(neighbor.room)}."
     :guess => "This one is best explained as a guess."

@@ -11,14 +11,14 @@ pub view WeekList(pictures: [Picture], focused: Number?, on.open: Number, on.era
   <ul class="cards" tabindex="-1">
     for picture in pictures {
       <li data-week={picture.number}>
-        <Miniature kept={picture.kept}/>
+        <Miniature portrait={picture.portrait}/>
         <h3>"Week {picture.number}"</h3>
         <ul class="figures">
           for cause in Cause.all {
             <li>
               <Key cause={cause}/>
               <span>
-                <b>"{picture.kept.breakdown.percent.of(cause)}%"</b>
+                <b>"{picture.portrait.breakdown.percent.of(cause)}%"</b>
                 " {cause.title.lower_ascii()}"
               </span>
             </li>
@@ -47,9 +47,9 @@ pub view WeekList(pictures: [Picture], focused: Number?, on.open: Number, on.era
 }
 
 // It has no glow or haze, since a long diary would need thousands of filters.
-view Miniature(kept: Portrait) {
+view Miniature(portrait: Portrait) {
   <svg class="miniature" viewBox="62 84 476 460" aria-hidden="true">
-    for room, keepsake in kept.rooms key room {
+    for room, keepsake in portrait.rooms key room {
       (x, y) = (facade.left_of(room), facade.top_of(room))
       pane = "M{x} {y}h{pane_width}v{pane_height}H{x}Z"
       match keepsake.pane() {

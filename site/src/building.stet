@@ -104,23 +104,19 @@ view Lamplight(shade: Hue) {
   <rect class="light" width={pane_width} height={pane_height} fill="{@color}"/>
 }
 
+// A frame round the window whose top left corner is the origin, clear of its sill.
+pub view WindowFrame(...rect) {
+  <rect x="-7" y="-7" width={pane_width + 14} height={pane_height + 15} rx="6" .../>
+}
+
+// The frame closes in by a transform of its own, so a group puts it in its place.
 pub view Outline(room: Room) {
-  <g class="outline" data-room={room} transform={facade.place(room)}>
-    <rect x="-7" y="-7" width={pane_width + 14} height={pane_height + 15} rx="6"/>
-  </g>
+  <g class="outline" data-room={room} transform={facade.place(room)}><WindowFrame/></g>
 }
 
 // A dashed frame round the window that the pick resembles.
 pub view Lookalike(room: Room) {
-  <rect
-    class="lookalike-frame"
-    transform={facade.place(room)}
-    x="-7"
-    y="-7"
-    width={pane_width + 14}
-    height={pane_height + 15}
-    rx="6"
-  />
+  <WindowFrame class="lookalike-frame" transform={facade.place(room)}/>
 }
 
 // Names each floor after the evening whose answers it holds.

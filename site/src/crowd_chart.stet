@@ -1,7 +1,7 @@
 // The diary's main picture, with a bar of shares for each size of crowd.
 import ./causes { Cause }
 import ./crowding { Row, Span, Summary }
-import ./ledger { Bar, Key }
+import ./ledger { Bar, Key, likely_range }
 
 pub view CrowdChart(summary: Summary) {
   <p class="verdict">
@@ -34,12 +34,11 @@ view CrowdRow(row: Row) {
     <Bar found={row.found}/>
     <ul class="figures">
       for cause in Cause.all {
-        range = row.found.range(cause)
         <li>
           <Key cause={cause}/>
           <strong>"{row.found.percent.of(cause)}%"</strong>
           <span>{cause.title.lower_ascii()}</span>
-          <small class="range">"likely {range.low}–{range.high}%"</small>
+          <small class="range">{likely_range(cause, row.found)}</small>
         </li>
       }
     </ul>

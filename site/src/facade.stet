@@ -7,6 +7,18 @@ pub const height = 610
 pub const pane_width = 54
 pub const pane_height = 46
 
+// The building's front wall.
+pub const wall_left = 62
+pub const wall_top = 84
+pub const wall_width = 476
+
+// The ledge under the lowest floor of rooms.
+pub const ledge_top = 538
+pub const ledge_bottom = 544
+
+// For a small picture of just the rooms: the wall, from its top down to the ledge.
+pub const rooms_view_box = "{wall_left} {wall_top} {wall_width} {ledge_bottom - wall_top}"
+
 pub type Pane =
   | dark
   | lit(Hue)

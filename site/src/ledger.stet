@@ -29,13 +29,12 @@ pub view Shares(found: Breakdown) {
   <Bar found={found}/>
   <ul class="shares">
     for cause in Cause.all {
-      range = found.range(cause)
       <li>
         <Key cause={cause}/>
         <b>{cause.title}</b>
         <strong>"{found.percent.of(cause)}%"</strong>
         <small class="gloss">{gloss(cause, found)}</small>
-        <small class="range">"likely {range.low}–{range.high}%"</small>
+        <small class="range">{likely_range(cause, found)}</small>
       </li>
     }
   </ul>
@@ -51,6 +50,11 @@ pub view Bar(found: Breakdown) {
 
 // A little window that stands for a cause.
 pub view Key(cause: Cause) { <i class="key cause-{cause.name}"></i> }
+
+pub fn likely_range(cause: Cause, found: Breakdown) -> Text {
+  range = found.range(cause)
+  "likely {range.low}–{range.high}%"
+}
 
 fn gloss(cause: Cause, found: Breakdown) -> Text {
   match cause {

@@ -3,11 +3,17 @@ import ./saving
 // Something that has gone wrong with what's saved.
 pub view Notice(children: view()) { <p class="notice" role="status">children()</p> }
 
-pub view StorageNotice() {
+// Play has room for only the brief one.
+pub view StorageNotice(is_brief: Bool = false) {
   if saving.is_storage_failing {
     <Notice>
-      "This browser's storage is full, or turned off. You can play on, but new answers may not "
-      "be kept. Erasing old weeks from your diary makes room."
+      "This browser's storage is full, or turned off. "
+      if is_brief {
+        "New answers may not be kept."
+      } else {
+        "You can play on, but new answers may not be kept. "
+        "Erasing old weeks from your diary makes room."
+      }
     </Notice>
   }
 }

@@ -5,7 +5,7 @@ import ./feedback { Feedback }
 import ./game
 import ./hue
 import ./marks { Marks, MarksKey }
-import ./notice { Notice }
+import ./notice { StorageNotice }
 import ./progress { Progress }
 import ./saving
 import ./scene { Light, Room }
@@ -42,9 +42,7 @@ pub view Play() {
       <div class="prompt" role="status"><Prompt evening={game.evening}/></div>
       <div class="caption">
         if saving.is_storage_failing {
-          <Notice>
-            "This browser's storage is full, or turned off. New answers may not be kept."
-          </Notice>
+          <StorageNotice is_brief={true}/>
         } else if game.phase is :revealed(given) {
           <MarksKey given={given}/>
         }

@@ -1,7 +1,7 @@
 // The parts of the picture that never light up: the sky, the city and the building's walls.
 import random
 
-import ./facade
+import ./facade { ledge_bottom, ledge_top, wall_left, wall_top, wall_width }
 import ./scene
 
 // The sky and the city run far past the picture's edges, to fill a wide screen.
@@ -48,9 +48,9 @@ pub view Walls() {
     </pattern>
   </defs>
   <Roof/>
-  <rect class="wall" x="62" y="84" width="476" height={street - 84}/>
-  <rect fill="url(#bricks)" x="62" y="84" width="476" height="456"/>
-  <path class="trim" d="M52 76H548V84H544V90H56V84H52ZM58 538H542V544H58Z"/>
+  <rect class="wall" x={wall_left} y={wall_top} width={wall_width} height={street - wall_top}/>
+  <rect fill="url(#bricks)" x={wall_left} y={wall_top} width={wall_width} height="456"/>
+  <path class="trim" d="M52 76H548V84H544V90H56V84H52ZM58 {ledge_top}H542V{ledge_bottom}H58Z"/>
   for room in 0..scene.room_count {
     <path class="trim" transform={facade.place(room)} d="M-2-2H56V46H59V51H-5V46H-2Z"/>
   }

@@ -1,6 +1,6 @@
 // Choosing a room of the final picture, and the story of its answer.
 import ./answer { Answer }
-import ./building { Lookalike, Outline }
+import ./building { Lookalike, Outline, WindowFrame }
 import ./causes { Cause }
 import ./facade
 import ./feedback { Comparison }
@@ -33,15 +33,10 @@ pub view Doors(rooms: [Keepsake], current: Room, on.visit: Room) {
 
   <g>
     for room, keepsake in rooms key room {
-      <rect
+      <WindowFrame
         id="door-{room}"
         class="door"
         transform={facade.place(room)}
-        x="-7"
-        y="-7"
-        width={facade.pane_width + 14}
-        height={facade.pane_height + 15}
-        rx="6"
         role="button"
         tabindex={if room == current { 0 } else { -1 }}
         aria-label={title(room, keepsake)}
@@ -81,7 +76,7 @@ view SmallBuilding(given: Answer) {
 
   <svg
     class="small-building"
-    viewBox="62 84 476 460"
+    viewBox={facade.rooms_view_box}
     role="img"
     aria-label="The windows that were lit"
   >

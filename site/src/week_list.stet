@@ -48,7 +48,7 @@ pub view WeekList(pictures: [Picture], focused: Number?, on.open: Number, on.era
 
 // It has no glow or haze, since a long diary would need thousands of filters.
 view Miniature(portrait: Portrait) {
-  <svg class="miniature" viewBox="62 84 476 460" aria-hidden="true">
+  <svg class="miniature" viewBox={facade.rooms_view_box} aria-hidden="true">
     for room, keepsake in portrait.rooms key room {
       (x, y) = (facade.left_of(room), facade.top_of(room))
       pane = "M{x} {y}h{pane_width}v{pane_height}H{x}Z"

@@ -1,4 +1,5 @@
 @import "stet/look";
+@import "./layouts.css";
 
 @palette { color: #8f9bd6; gray: cool; buttons: ink }
 
@@ -24,16 +25,6 @@
 html, body {
   background: var(--night);
   color: var(--moonlight);
-}
-
-/* Play follows the browser's font as far as its layout fits the page, but doesn't go under 16px. */
-@media (orientation: portrait), (max-width: 35em) {
-  html:has(.playing) { font-size: min(100%, max(16px, min(100vw / 20, 100svh / 32.5))) }
-}
-
-@media (max-height: 520px) and (max-width: 800px), (max-height: 19.5em),
-  (orientation: landscape) and (max-height: 32.5em) and (max-width: 50em) {
-  html:has(.playing) { font-size: min(100%, max(16px, min(100vw / 20, 100svh / 12.5))) }
 }
 
 /* A toast that's left from another screen would lie over the wheel. */

@@ -22,10 +22,3 @@
 }
 
 .range { flex-basis: 100%; color: var(--dim); font-size: 0.75rem; white-space: nowrap }
-
-@media (max-width: 620px) {
-  .crowds > li { grid-template-columns: minmax(0, 1fr) }
-  .about { display: flex; flex-wrap: wrap; grid-row: auto; align-items: baseline; justify-content: space-between }
-  .about span { display: inline }
-  .figures span { flex-basis: 100% }
-}

@@ -20,8 +20,3 @@ section { display: grid; gap: 0.8rem }
   border-radius: 1.25rem;
   background: linear-gradient(#11152b, #1a1f44);
 }
-
-@media (min-width: 1000px) {
-  .diary { grid-template-columns: minmax(0, 1fr) 24rem }
-  header, .limit, .weeks, .diary :global(.notice) { grid-column: 1 / -1 }
-}

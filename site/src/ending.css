@@ -28,7 +28,3 @@ h2 { font-size: clamp(1.5rem, 2.4vw, 1.9rem); outline: none }
 footer { display: flex; flex-wrap: wrap; gap: 0.5rem; justify-content: space-between }
 footer :global(button) { padding-inline: 0.7rem; font-size: 0.9rem }
 .copy { background: var(--trim) }
-
-@media (orientation: portrait), (max-width: 35em) {
-  .topic { align-content: start }
-}

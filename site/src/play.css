@@ -7,7 +7,7 @@
 }
 
 .prompt h2 { font-size: clamp(1.3rem, 2.3vw, 1.7rem) }
-.prompt p { margin-top: 0.35rem; color: var(--dim); font-size: 0.95rem; line-height: 1.35 }
+.hint { margin-top: 0.35rem; color: var(--dim); font-size: 0.95rem; line-height: 1.35 }
 
 .controls {
   container-type: inline-size;
@@ -41,26 +41,3 @@ button.hub {
 
 button.hub:not(.primary, :disabled) { background: var(--trim); font-weight: 600 }
 button.hub:disabled { background: none; box-shadow: none; color: var(--dim); opacity: 1 }
-
-@media (max-height: 32.5em) {
-  .controls { width: min(100%, 100svh - 12rem) }
-  .prompt { height: 4rem }
-}
-
-@media (orientation: portrait), (max-width: 35em) {
-  .controls { width: min(100%, 56svh - 9.5rem) }
-  .caption { margin-top: 0 }
-  .prompt { height: 4rem }
-  .prompt p { margin-top: 0.15rem; font-size: 0.875rem }
-}
-
-/* In a cramped window the words go last, where they can wrap and scroll without moving the wheel. */
-@media (max-height: 520px) and (max-width: 800px), (max-height: 19.5em),
-  (orientation: landscape) and (max-height: 32.5em) and (max-width: 50em) {
-  .controls { width: min(100%, max(7.5rem, 100svh - 6.5rem)) }
-  .words { display: flex; flex-direction: column; gap: 0.25rem; order: 1; overflow-y: auto }
-  .prompt, .caption { height: auto; margin-top: 0 }
-  .caption:has(:global(.notice)) { order: -1 }
-  .prompt :global(h2) { font-size: 1.05rem }
-  .prompt :global(p) { margin-top: 0.15rem; font-size: 0.8rem }
-}

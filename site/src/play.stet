@@ -94,19 +94,19 @@ view Prompt(evening: Evening) {
     :ready(was_interrupted) => {
       <h2>"{evening.title} evening"</h2>
       if was_interrupted {
-        <p>"You looked away, so that glimpse won't count."</p>
+        <p class="hint">"You looked away, so that glimpse won't count."</p>
       } else {
-        <p>"{evening.crowd} residents are home. Their lights won't be on for long."</p>
+        <p class="hint">"{evening.crowd} residents are home. Their lights won't be on for long."</p>
       }
     }
     :revealed(given) => <Feedback given={given}/>
     :asking(_, _) => {
       <h2>"What color was that window?"</h2>
-      <p>"Pick it from the wheel. If you don't know, guess."</p>
+      <p class="hint">"Pick it from the wheel. If you don't know, guess."</p>
     }
     else => {
       <h2>"Watch the building"</h2>
-      <p>"Hold on to all {evening.crowd} colors."</p>
+      <p class="hint">"Hold on to all {evening.crowd} colors."</p>
     }
   }
 }

@@ -15,9 +15,3 @@ li[aria-current="step"] { color: var(--moonlight); font-weight: 700 }
 .pips { display: flex; gap: 2px; margin-top: 0.15rem }
 i { flex: 1; height: 6px; border-radius: 1px; background: var(--trim) }
 i.done { background: var(--moonlight) }
-
-@media (max-height: 520px) and (max-width: 480px),
-  (orientation: landscape) and (max-height: 32.5em) and (max-width: 30em) {
-  .week { gap: 2px; font-size: 0.55rem }
-  .pips { gap: 1px }
-}

@@ -10,9 +10,3 @@ ol {
 li::marker { color: var(--dim); font-family: var(--font-heading) }
 
 small { font-size: 0.8rem; text-align: center }
-
-@media (orientation: portrait), (max-width: 35em) {
-  h1 { font-size: 1.85rem }
-  ol, p.muted { font-size: 0.9rem; line-height: 1.35 }
-  ol { gap: 0.2rem }
-}

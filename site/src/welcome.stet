@@ -25,7 +25,7 @@ pub view Welcome() {
     }
   }
 
-  <Stage>
+  <Stage class="welcome">
     view picture() {
       <Building
         panes={facade.lit_by(if @is_lit { @sample.lights } else { [] })}
